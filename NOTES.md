@@ -1,0 +1,18 @@
+# Notes
+
+## Open questions about the spec
+- **What happens to a message that there's no room for yet?** The spec limits state, and an honest member may be any distance ahead of another, so something has to wait somewhere. Dropping such a message could stall a sender's broadcasts for good. So `receive` refuses it as too early, and the channel has to offer it again.
+- **Does "any payload" include floats and Maps?** Here it's any type that can be a Map's key. A liar could tell two members `0.0` and `-0.0`, or one Map in two orders, and they'd count as one value. Such payloads have to be sent as bytes or text.
+- **Is a payload's size part of the limit on state?** Here the limit counts values. Their size is left to the payload's type or to the channel.
+- **Must a member survive a restart?** The spec doesn't ask for it. One that loses its state counts as one of the faulty members.
+
+## Rules that must always hold
+Rules 1 to 4 suppose that no more members are faulty than the group states.
+
+1. No two honest members deliver different values for one broadcast.
+2. What's delivered in an honest member's name is what that member broadcast.
+3. Every honest member gets an honest member's broadcast, and any broadcast that another honest member got.
+4. No honest member is reported for misbehavior.
+5. Each sender's broadcasts are delivered in order, once each, with no gaps.
+6. Each member counts once per round, and nothing that it sends makes another hold more than a fixed number of values.
+7. A group that's too small for its stated number of faults is refused.

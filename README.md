@@ -1,0 +1,2 @@
+# bracha
+Bracha's reliable broadcast for any payload. SPEC.md describes it, and NOTES.md lists its rules.
