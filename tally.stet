@@ -1,0 +1,63 @@
+// The votes in one round of one broadcast.
+
+// A value is stored once, however many members support it.
+type Candidate<T: Key + Copy + Owned> { value: T, supporters: Size }
+
+// `choices` has the position of each voter's candidate.
+pub type Tally<T: Key + Copy + Owned> {
+  pub readonly group_size: Size,
+  candidates: List<Candidate<T>> = [],
+  choices: Map<Int, Size> = Map(),
+}
+  claim every member, choice in @choices { 0 <= member < @group_size and choice < @candidates.size }
+  claim every j in 0..@candidates.size {
+    every i in 0..j { @candidates[i].value != @candidates[j].value }
+  }
+  claim every at, candidate in @candidates {
+    candidate.supporters == range_list(0, @group_size).count(member => @choices.get(member) == at)
+  }
+  // A tally never holds more values than it has voters.
+  claim @candidates.size <= @choices.size
+
+pub fn Tally.new(group_size: Size) -> Tally<T> {
+  claim result.group_size == group_size
+  claim every member: Int { result.vote_of(member) is none }
+
+  Tally { group_size }
+}
+
+pub fn Tally.vote_of(self, member: Int) -> read T? { @candidates[try @choices.get(member)].value }
+
+// How many members have voted for a value.
+pub fn Tally.support(self, value: T) -> Size {
+  // Each member counts once.
+  claim result == range_list(0, @group_size).count(member => @vote_of(member) == value)
+
+  @candidates.first_where(candidate => candidate.value == value)?.supporters else 0
+}
+
+// Records a member's vote. Nobody gets a second one.
+pub fn Tally.add(edit self, member: Int, value: T) {
+  require 0 <= member < @group_size and @vote_of(member) is none
+  claim @group_size == old @group_size and @vote_of(member) == value
+  claim every other: Int {
+    other == member or @vote_of(other) == (old self).vote_of(other)
+  }
+
+  choice = @candidates.find_where(candidate => candidate.value == value) else @candidates.size
+  if choice == @candidates.size { @candidates.push(Candidate { value, supporters: 0 }) }
+  @candidates[choice].supporters += 1
+  @choices[member] = choice
+
+  prove every at, candidate in @candidates {
+    candidate.supporters == range_list(0, @group_size).count(voter => @choices.get(voter) == at)
+  } by {
+    count_differs_at(
+      range_list(0, @group_size),
+      member,
+      voter => @choices.get(voter) == at,
+      voter => (old @choices).get(voter) == at,
+    )
+    count_range(range_list(0, @group_size), voter => (old @choices).get(voter) == at)
+  }
+}
