@@ -1,0 +1,111 @@
+// One member's part in one broadcast. These are the rules of Bracha's protocol.
+
+import ./group { Group }
+import ./messages { Round }
+import ./tally { Tally }
+
+// It holds what each member has said, including this one, which is `me`.
+pub type Instance<T: Key + Copy + Owned> {
+  pub readonly group: Group,
+  pub readonly me: Int,
+  pub readonly sender: Int,
+  proposal: T?,
+  echoes: Tally<T>,
+  readies: Tally<T>,
+}
+  claim @group.has(@me) and @group.has(@sender)
+  claim @echoes.group_size == @group.size and @readies.group_size == @group.size
+  // A member echoes just what the sender told it.
+  claim @echoes.vote_of(@me) == @proposal
+
+pub fn Instance.new(group: Group, me: Int, sender: Int) -> Instance<T> {
+  require group.has(me) and group.has(sender)
+  claim result.group == group and result.me == me and result.sender == sender
+  claim every member: Int {
+    every round: Round { result.statement(member, round) is none }
+  }
+
+  Instance {
+    group,
+    me,
+    sender,
+    proposal: none,
+    echoes: Tally.new(group.size),
+    readies: Tally.new(group.size),
+  }
+}
+
+// The value that a member gave in a round, if it has been heard from.
+pub fn Instance.statement(self, member: Int, round: Round) -> read T? {
+  match round {
+    :propose => if member == @sender { try @proposal } else { none }
+    :echo => @echoes.vote_of(member)
+    :ready => @readies.vote_of(member)
+  }
+}
+
+// How many members gave a value in a round.
+pub spec fn Instance.support(self, round: Round, value: T) -> Int {
+  range_list(0, @group.size).count(member => @statement(member, round) == value)
+}
+
+// Records a member's first statement in a round. It returns the rounds in which this member now
+// gives the same value, and has already counted those votes.
+pub fn Instance.hear(edit self, member: Int, round: Round, value: T) -> List<Round> {
+  require @group.has(member) and @statement(member, round) is none
+  require if round == :propose { member == @sender } else { member != @me }
+  claim @group == old @group and @me == old @me and @sender == old @sender
+
+  // This statement and the replies are recorded, and nothing else changes.
+  claim every other: Int {
+    every other_round: Round {
+      if (other == member and other_round == round) or (other == @me and result.has(other_round)) {
+        (old self).statement(other, other_round) is none and @statement(other, other_round) == value
+      } else {
+        @statement(other, other_round) == (old self).statement(other, other_round)
+      }
+    }
+  }
+
+  claim not result.has(:propose) and result.has(:echo) == (round == :propose)
+
+  // A member becomes ready once, as soon as a quorum has echoed or enough others are ready.
+  claim result.has(:ready)
+    == ((old self).statement(@me, :ready) is none
+      and (@support(:echo, value) >= @group.echo_quorum()
+        or @support(:ready, value) - Int(result.has(:ready)) >= @group.join_quorum()))
+
+  var replies = List<Round>()
+  match round {
+    :propose => {
+      @proposal = value
+      @echoes.add(@me, value)
+      replies.push(:echo)
+    }
+    :echo => @echoes.add(member, value)
+    :ready => @readies.add(member, value)
+  }
+
+  has_support = @echoes.support(value) >= @group.echo_quorum()
+    or @readies.support(value) >= @group.join_quorum()
+  if has_support and @readies.vote_of(@me) is none {
+    @readies.add(@me, value)
+    replies.push(:ready)
+  }
+
+  prove @support(:echo, value) == @echoes.support(value)
+  prove @support(:ready, value) == @readies.support(value)
+  replies
+}
+
+// The value to deliver, once enough members are ready with it. This member is always one of them,
+// since it joins in before there are that many.
+pub fn Instance.accepted(self) -> read T? {
+  claim every value: T {
+    (result == value)
+      == (@statement(@me, :ready) == value and @support(:ready, value) >= @group.delivery_quorum())
+  }
+
+  value = try @readies.vote_of(@me)
+  if @readies.support(value) >= @group.delivery_quorum() { value } else { none }
+}

@@ -1,0 +1,11 @@
+// What members say to each other.
+
+// Each sender numbers its broadcasts from 0.
+pub data BroadcastId { sender: Int, sequence: Int }
+
+// The sender proposes a value, each member echoes what it was told, and a member that has seen
+// enough support for a value says that it's ready to deliver it.
+pub type Round = propose | echo | ready
+
+// A message doesn't say who sent it, since a liar could forge that. The channel has to.
+pub data Message<T: Owned> { id: BroadcastId, round: Round, value: T }
