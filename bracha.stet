@@ -1,11 +1,117 @@
 // Bracha's reliable broadcast: honest members deliver the same value for each broadcast, even if
 // its sender tells different members different things.
+//
+// A Member does no input or output. Give it what arrives, and send what it returns.
 
 pub module
 
 must only panic explicitly
 
 import ./group
+import ./instance { Instance }
+import ./messages
 
 pub type Group = group.Group
 pub type GroupError = group.GroupError
+pub type BroadcastId = messages.BroadcastId
+pub type Round = messages.Round
+pub type Message<T: Owned> = messages.Message<T>
+pub type Delivery<T: Owned> = messages.Delivery<T>
+pub type Output<T: Owned> = messages.Output<T>
+
+// A member's number was outside the group.
+pub data NotAMember { member: Int }
+
+NotAMember is Shown {
+  fn text(self) -> Text { "the group has no member {@member}" }
+}
+
+// One member of a group, whose payloads are of type T. That has to be a Key, so that values which
+// are equal can't be told apart, as 0.0 and -0.0 can.
+pub type Member<T: Key + Copy + Owned> {
+  pub readonly group: Group,
+  pub readonly me: Int,
+  // The number that this member's next broadcast will have.
+  pub readonly next_sequence: Int,
+  // How many of each sender's broadcasts have been delivered.
+  pub readonly delivered: List<Int>,
+  instances: Map<BroadcastId, Instance<T>>,
+}
+  claim @group.has(@me) and @delivered.size == @group.size
+  claim @next_sequence >= 0 and every count in @delivered { count >= 0 }
+  claim every id, instance in @instances {
+    instance.group == @group
+      and instance.me == @me
+      and instance.sender == id.sender
+      and @may_exist(id)
+  }
+
+pub fn Member.new(group: Group, me: Int) -> Member<T> fails NotAMember {
+  claim fails == (not group.has(me))
+
+  if not group.has(me) { fail NotAMember { member: me } }
+  Member { group, me, next_sequence: 0, delivered: List.filled(group.size, 0), instances: Map() }
+}
+
+// Starts this member's next broadcast.
+pub fn Member.broadcast(edit self, value: T) -> Output<T> {
+  id = BroadcastId { sender: @me, sequence: @next_sequence }
+  @next_sequence += 1
+  @record(@me, Message { id, round: :propose, value })
+}
+
+// Handles a message. `from` has to be the member that the channel says it came from. Messages may
+// arrive in any order, and more than once.
+pub fn Member.receive(edit self, from: Int, message: Message<T>) -> Output<T> fails NotAMember {
+  if not @group.has(from) { fail NotAMember { member: from } }
+
+  // A member counts its own messages as it makes them, so a channel needn't bring them back.
+  if from == @me { return Output {} }
+
+  if not @may_exist(message.id) { return Output {} }
+  if message.round == :propose and from != message.id.sender { return Output {} }
+  if @statement(from, message.id, message.round) is not none { return Output {} }
+  @record(from, message)
+}
+
+// A member knows which broadcasts it has made itself, but can't know that of the others.
+fn Member.may_exist(self, id: BroadcastId) -> Bool {
+  @group.has(id.sender) and id.sequence >= 0 and (id.sender != @me or id.sequence < @next_sequence)
+}
+
+// The value that this member has on record from another, or from itself, in one round.
+fn Member.statement(self, member: Int, id: BroadcastId, round: Round) -> read T? {
+  (try @instances.get(id)).statement(member, round)
+}
+
+// Counts a member's first statement in a round, and acts on it.
+fn Member.record(edit self, from: Int, message: Message<T>) -> Output<T> {
+  proved require @group.has(from) and @may_exist(message.id)
+  proved require @statement(from, message.id, message.round) is none
+  proved require if message.round == :propose { from == message.id.sender } else { from != @me }
+
+  id = message.id
+  var output = Output<T> {}
+  if from == @me { output.messages.push(message) }
+
+  edit instance = @instances.get_or_insert_by(id, () => Instance.new(@group, @me, id.sender))
+  for round in instance.hear(from, message.round, message.value) {
+    output.messages.push(Message { ..message, round })
+  }
+
+  if id.sequence == @delivered[id.sender] { output.deliveries = @deliver(id.sender) }
+  output
+}
+
+// Delivers a sender's next broadcasts, up to the first that hasn't been accepted.
+fn Member.deliver(edit self, sender: Int) -> List<Delivery<T>> {
+  proved require @group.has(sender)
+
+  var deliveries = List<Delivery<T>>()
+  loop {
+    id = BroadcastId { sender, sequence: @delivered[sender] }
+    value = @instances.get(id)?.accepted() else return deliveries
+    deliveries.push(Delivery { id, value })
+    @delivered[sender] += 1
+  }
+}

@@ -9,3 +9,8 @@ pub type Round = propose | echo | ready
 
 // A message doesn't say who sent it, since a liar could forge that. The channel has to.
 pub data Message<T: Owned> { id: BroadcastId, round: Round, value: T }
+
+pub data Delivery<T: Owned> { id: BroadcastId, value: T }
+
+// What a call leaves for its caller to do. Each message goes to every other member.
+pub data Output<T: Owned> { messages: List<Message<T>> = [], deliveries: List<Delivery<T>> = [] }

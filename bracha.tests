@@ -1,0 +1,67 @@
+// Member 0 of a group of four, one of which may be faulty.
+fn new_member() -> Member<Text> { Member.new(Group.new(4, 1), 0) }
+
+fn message(round: Round, sender: Int, sequence: Int, value: Str) -> Message<Text> {
+  Message { id: BroadcastId { sender, sequence }, round, value }
+}
+
+// Has members 1 and 2 say that they're ready, which is enough for member 0 to accept the value.
+// Returns the values that it then delivers.
+fn settle(edit member: Member<Text>, sender: Int, sequence: Int, value: Str) -> List<Text> {
+  ready = message(:ready, sender, sequence, value)
+  expect member.receive(1, ready) == Output {}
+  member.receive(2, ready).deliveries.map(delivery => delivery.value)
+}
+
+test "a broadcast is proposed, echoed, confirmed and delivered" {
+  var member = new_member()
+  echo = message(:echo, 0, 0, "tea")
+  ready = message(:ready, 0, 0, "tea")
+
+  expect member.broadcast("tea") == Output { messages: [message(:propose, 0, 0, "tea"), echo] }
+  expect member.receive(1, echo) == Output {}
+  expect member.receive(2, echo) == Output { messages: [ready] }
+  expect member.receive(1, ready) == Output {}
+  expect member.receive(2, ready)
+    == Output { deliveries: [Delivery { id: ready.id, value: "tea" }] }
+  expect member.receive(3, ready) == Output {}
+}
+
+test "a member that's alone delivers its broadcasts at once" {
+  var member = Member<Int>.new(Group.new(1, 0), 0)
+  for sequence in 0..3 {
+    id = BroadcastId { sender: 0, sequence }
+    expect member.broadcast(7).deliveries == [Delivery { id, value: 7 }]
+  }
+}
+
+test "a broadcast waits for its sender's earlier ones, and for nobody else's" {
+  var member = new_member()
+  expect settle(edit member, 3, 2, "third") == []
+  expect settle(edit member, 3, 1, "second") == []
+  expect settle(edit member, 1, 0, "other") == ["other"]
+  expect settle(edit member, 3, 0, "first") == ["first", "second", "third"]
+  expect member.delivered == [0, 1, 0, 3]
+}
+
+test "a member that repeats itself counts once" {
+  var member = new_member()
+  round = each(Round.echo, Round.ready)
+  for _ in 0..5 {
+    expect member.receive(3, message(round, 1, 0, "tea")) == Output {}
+  }
+}
+
+test "a member's own messages may come back to it" {
+  var member = new_member()
+  for sent in member.broadcast("tea").messages { expect member.receive(0, sent) == Output {} }
+  expect member.receive(1, message(:echo, 0, 0, "tea")) == Output {}
+}
+
+test "a number outside the group is refused" {
+  stranger = each(-1, 4)
+  expect Member<Text>.new(Group.new(4, 1), stranger) fails NotAMember { member: stranger }
+
+  var member = new_member()
+  expect member.receive(stranger, message(:echo, 1, 0, "tea")) fails NotAMember { member: stranger }
+}
