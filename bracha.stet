@@ -26,6 +26,16 @@ NotAMember is Shown {
   fn text(self) -> Text { "the group has no member {@member}" }
 }
 
+// A broadcast is a whole window ahead of its sender's next delivery, so there's no room for it yet.
+// Nothing was changed. Make the call again after one of that sender's broadcasts is delivered.
+pub data TooEarly { id: BroadcastId }
+
+TooEarly is Shown {
+  fn text(self) -> Text {
+    "broadcast {@id.sequence} of member {@id.sender} is beyond the group's window"
+  }
+}
+
 // One member of a group, whose payloads are of type T. That has to be a Key, so that values which
 // are equal can't be told apart, as 0.0 and -0.0 can.
 pub type Member<T: Key + Copy + Owned> {
@@ -38,12 +48,16 @@ pub type Member<T: Key + Copy + Owned> {
   instances: Map<BroadcastId, Instance<T>>,
 }
   claim @group.has(@me) and @delivered.size == @group.size
-  claim @next_sequence >= 0 and every count in @delivered { count >= 0 }
+  claim @delivered[@me] <= @next_sequence and every count in @delivered { count >= 0 }
   claim every id, instance in @instances {
     instance.group == @group
       and instance.me == @me
       and instance.sender == id.sender
       and @may_exist(id)
+  }
+  // It holds at most two windows of each sender's broadcasts.
+  claim every id, _ in @instances {
+    -@group.window <= id.sequence - @delivered[id.sender] < @group.window
   }
 
 pub fn Member.new(group: Group, me: Int) -> Member<T> fails NotAMember {
@@ -54,15 +68,25 @@ pub fn Member.new(group: Group, me: Int) -> Member<T> fails NotAMember {
 }
 
 // Starts this member's next broadcast.
-pub fn Member.broadcast(edit self, value: T) -> Output<T> {
+pub fn Member.broadcast(edit self, value: T) -> Output<T> fails TooEarly {
+  claim fails == (old @next_sequence - old @delivered[@me] >= @group.window)
+  claim if fails { identical(self, old self) }
+
   id = BroadcastId { sender: @me, sequence: @next_sequence }
+  if @is_too_early(id) { fail TooEarly { id } }
   @next_sequence += 1
   @record(@me, Message { id, round: :propose, value })
 }
 
 // Handles a message. `from` has to be the member that the channel says it came from. Messages may
 // arrive in any order, and more than once.
-pub fn Member.receive(edit self, from: Int, message: Message<T>) -> Output<T> fails NotAMember {
+//
+// A message that's TooEarly isn't a fault, and has to be offered again, or its sender's broadcasts
+// may stall. Messages about other senders' broadcasts mustn't wait behind it.
+pub fn Member.receive(edit self, from: Int, message: Message<T>) -> Output<T>
+    fails NotAMember | TooEarly {
+  claim if fails { identical(self, old self) }
+
   if not @group.has(from) { fail NotAMember { member: from } }
 
   // A member counts its own messages as it makes them, so a channel needn't bring them back.
@@ -70,6 +94,8 @@ pub fn Member.receive(edit self, from: Int, message: Message<T>) -> Output<T> fa
 
   if not @may_exist(message.id) { return Output {} }
   if message.round == :propose and from != message.id.sender { return Output {} }
+  if @is_too_early(message.id) { fail TooEarly { id: message.id } }
+  if @has_forgotten(message.id) { return Output {} }
   if @statement(from, message.id, message.round) is not none { return Output {} }
   @record(from, message)
 }
@@ -77,6 +103,18 @@ pub fn Member.receive(edit self, from: Int, message: Message<T>) -> Output<T> fa
 // A member knows which broadcasts it has made itself, but can't know that of the others.
 fn Member.may_exist(self, id: BroadcastId) -> Bool {
   @group.has(id.sender) and id.sequence >= 0 and (id.sender != @me or id.sequence < @next_sequence)
+}
+
+fn Member.is_too_early(self, id: BroadcastId) -> Bool {
+  require @group.has(id.sender) and id.sequence >= 0
+
+  id.sequence - @delivered[id.sender] >= @group.window
+}
+
+// A broadcast is kept for a window after its delivery. The others need nothing more from this
+// member by then, since it said that it was ready before it delivered.
+fn Member.has_forgotten(self, id: BroadcastId) -> Bool {
+  @group.has(id.sender) and id.sequence < @delivered[id.sender] - @group.window
 }
 
 // The value that this member has on record from another, or from itself, in one round.
@@ -87,6 +125,7 @@ fn Member.statement(self, member: Int, id: BroadcastId, round: Round) -> read T?
 // Counts a member's first statement in a round, and acts on it.
 fn Member.record(edit self, from: Int, message: Message<T>) -> Output<T> {
   proved require @group.has(from) and @may_exist(message.id)
+  proved require not @is_too_early(message.id) and not @has_forgotten(message.id)
   proved require @statement(from, message.id, message.round) is none
   proved require if message.round == :propose { from == message.id.sender } else { from != @me }
 
@@ -113,5 +152,6 @@ fn Member.deliver(edit self, sender: Int) -> List<Delivery<T>> {
     value = @instances.get(id)?.accepted() else return deliveries
     deliveries.push(Delivery { id, value })
     @delivered[sender] += 1
+    @instances.swap_remove(BroadcastId { sender, sequence: id.sequence - @group.window })
   }
 }

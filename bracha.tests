@@ -1,5 +1,5 @@
 // Member 0 of a group of four, one of which may be faulty.
-fn new_member() -> Member<Text> { Member.new(Group.new(4, 1), 0) }
+fn new_member(window: Size = 64) -> Member<Text> { Member.new(Group.new(4, 1, window), 0) }
 
 fn message(round: Round, sender: Int, sequence: Int, value: Str) -> Message<Text> {
   Message { id: BroadcastId { sender, sequence }, round, value }
@@ -64,4 +64,54 @@ test "a number outside the group is refused" {
 
   var member = new_member()
   expect member.receive(stranger, message(:echo, 1, 0, "tea")) fails NotAMember { member: stranger }
+}
+
+test "a message beyond the window is refused until there's room for it" {
+  var member = new_member(window: 2)
+  early = message(:propose, 3, 2, "third")
+  expect member.receive(3, early) fails TooEarly { id: early.id }
+  expect member.instances.is_empty()
+
+  expect settle(edit member, 3, 0, "first") == ["first"]
+  expect member.receive(3, early).messages == [message(:echo, 3, 2, "third")]
+  expect member.receive(3, message(:echo, 3, Int.max_value(), "last")) fails TooEarly { .. }
+}
+
+test "a member can't get more than a window ahead with its own broadcasts" {
+  var member = new_member(window: 2)
+  for value in ["first", "second"] { _ = member.broadcast(value) }
+  expect member.broadcast("third") fails TooEarly { id: BroadcastId { sender: 0, sequence: 2 } }
+
+  expect settle(edit member, 0, 0, "first") == ["first"]
+  expect member.broadcast("third").messages[0] == message(:propose, 0, 2, "third")
+}
+
+test "old broadcasts are forgotten, and can't be started again" {
+  var member = new_member(window: 2)
+  for sequence in 0..1000 { expect settle(edit member, 3, sequence, "tea") == ["tea"] }
+  expect member.instances.size == 2
+
+  expect member.receive(3, message(:propose, 3, 997, "coffee")) == Output {}
+  expect settle(edit member, 3, 997, "coffee") == []
+  expect member.instances.size == 2
+}
+
+test "a flood from one member fills only its own votes, and crowds nobody out" {
+  var member = new_member(window: 2)
+  for sender in 1..4 {
+    for sequence in 0..50 {
+      for attempt in 0..20 {
+        _ = member.receive(
+          3,
+          message(:echo, sender, sequence, "junk {attempt}"),
+        ) catch TooEarly(_) {
+          continue
+        }
+      }
+    }
+  }
+
+  expect member.instances.size == 6
+  expect member.instances.all((id, _) => member.statement(3, id, :echo) == "junk 0")
+  expect settle(edit member, 1, 0, "tea") == ["tea"]
 }

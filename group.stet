@@ -18,7 +18,7 @@ GroupError is Shown {
   }
 }
 
-// Every member has to be given the same size and the same number of faults.
+// Every member has to be given the same three numbers.
 pub fn Group.new(size: Size, faults: Size, window: Size = 64) -> Group fails GroupError {
   claim fails == (size <= 3 * faults or window == 0)
   claim if succeeds {
