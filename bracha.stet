@@ -17,6 +17,8 @@ pub type BroadcastId = messages.BroadcastId
 pub type Round = messages.Round
 pub type Message<T: Owned> = messages.Message<T>
 pub type Delivery<T: Owned> = messages.Delivery<T>
+pub type Offense<T: Owned> = messages.Offense<T>
+pub type Misbehavior<T: Owned> = messages.Misbehavior<T>
 pub type Output<T: Owned> = messages.Output<T>
 
 // A member's number was outside the group.
@@ -92,12 +94,22 @@ pub fn Member.receive(edit self, from: Int, message: Message<T>) -> Output<T>
   // A member counts its own messages as it makes them, so a channel needn't bring them back.
   if from == @me { return Output {} }
 
-  if not @may_exist(message.id) { return Output {} }
-  if message.round == :propose and from != message.id.sender { return Output {} }
+  if @offense_in(from, message) is some(offense) {
+    return Output { misbehavior: [Misbehavior { member: from, message, offense }] }
+  }
+
   if @is_too_early(message.id) { fail TooEarly { id: message.id } }
   if @has_forgotten(message.id) { return Output {} }
   if @statement(from, message.id, message.round) is not none { return Output {} }
   @record(from, message)
+}
+
+// What's wrong with a message, if no honest member could have sent it.
+fn Member.offense_in(self, from: Int, message: Message<T>) -> Offense<T>? {
+  if not @may_exist(message.id) { return :no_such_broadcast }
+  if message.round == :propose and from != message.id.sender { return :impersonation }
+  earlier = try @statement(from, message.id, message.round)
+  if earlier != message.value { :contradiction(earlier) } else { none }
 }
 
 // A member knows which broadcasts it has made itself, but can't know that of the others.
@@ -111,8 +123,8 @@ fn Member.is_too_early(self, id: BroadcastId) -> Bool {
   id.sequence - @delivered[id.sender] >= @group.window
 }
 
-// A broadcast is kept for a window after its delivery. The others need nothing more from this
-// member by then, since it said that it was ready before it delivered.
+// A broadcast is kept for a window after its delivery, to catch late contradictions. The others
+// need nothing more from this member, since it said that it was ready before it delivered.
 fn Member.has_forgotten(self, id: BroadcastId) -> Bool {
   @group.has(id.sender) and id.sequence < @delivered[id.sender] - @group.window
 }

@@ -115,3 +115,47 @@ test "a flood from one member fills only its own votes, and crowds nobody out" {
   expect member.instances.all((id, _) => member.statement(3, id, :echo) == "junk 0")
   expect settle(edit member, 1, 0, "tea") == ["tea"]
 }
+
+fn report(member: Int, message: Message<Text>, offense: Offense<Text>) -> Output<Text> {
+  Output { misbehavior: [Misbehavior { member, message, offense }] }
+}
+
+test "a second value in one round is reported, and the first one stands" {
+  var member = new_member()
+  round = each(Round.all)
+  (first, second) = (message(round, 3, 0, "tea"), message(round, 3, 0, "coffee"))
+  _ = member.receive(3, first)
+
+  expect member.receive(3, second) == report(3, second, :contradiction("tea"))
+  expect member.receive(3, first) == Output {}
+}
+
+test "a contradiction is still noticed after the broadcast is delivered" {
+  var member = new_member()
+  expect settle(edit member, 3, 0, "tea") == ["tea"]
+
+  late = message(:ready, 3, 0, "coffee")
+  expect member.receive(1, late) == report(1, late, :contradiction("tea"))
+}
+
+test "echoing one value and being ready with another is no contradiction" {
+  var member = new_member()
+  expect member.receive(1, message(:echo, 3, 0, "tea")) == Output {}
+  expect member.receive(1, message(:ready, 3, 0, "coffee")) == Output {}
+}
+
+test "a proposal in another member's name is reported, and doesn't take the real one's place" {
+  var member = new_member()
+  forged = message(:propose, 1, 0, "coffee")
+  expect member.receive(3, forged) == report(3, forged, :impersonation)
+  expect member.receive(1, message(:propose, 1, 0, "tea")).messages == [message(:echo, 1, 0, "tea")]
+}
+
+test "a message about a broadcast that can't exist is reported, and isn't kept" {
+  var member = new_member()
+  (sender, sequence) = each((-1, 0), (4, 0), (1, -1), (1, Int.min_value()), (0, 0))
+  bogus = message(each(Round.all), sender, sequence, "tea")
+
+  expect member.receive(3, bogus) == report(3, bogus, :no_such_broadcast)
+  expect member.instances.is_empty()
+}

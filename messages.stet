@@ -12,5 +12,23 @@ pub data Message<T: Owned> { id: BroadcastId, round: Round, value: T }
 
 pub data Delivery<T: Owned> { id: BroadcastId, value: T }
 
+// How a member broke the rules.
+pub type Offense<T: Owned> =
+  // It had already given this other value in the same round.
+  | contradiction(T)
+  // It proposed a value for another member's broadcast.
+  | impersonation
+  // It named a sender outside the group, a negative sequence, or a broadcast that the observer is
+  // supposed to have made and hasn't.
+  | no_such_broadcast
+
+// A member, and the message that gave it away. Messages aren't signed, so this is no evidence to
+// anyone but its observer.
+pub data Misbehavior<T: Owned> { member: Int, message: Message<T>, offense: Offense<T> }
+
 // What a call leaves for its caller to do. Each message goes to every other member.
-pub data Output<T: Owned> { messages: List<Message<T>> = [], deliveries: List<Delivery<T>> = [] }
+pub data Output<T: Owned> {
+  messages: List<Message<T>> = [],
+  deliveries: List<Delivery<T>> = [],
+  misbehavior: List<Misbehavior<T>> = [],
+}
