@@ -146,12 +146,26 @@ fn Member.record(edit self, from: Int, message: Message<T>) -> Output<T> {
   if from == @me { output.messages.push(message) }
 
   edit instance = @instances.get_or_insert_by(id, () => Instance.new(@group, @me, id.sender))
+  was_exposed = instance.rival_proposal() is not none
   for round in instance.hear(from, message.round, message.value) {
     output.messages.push(Message { ..message, round })
   }
 
+  if not was_exposed and equivocation_in(instance, id) is some(report) {
+    output.misbehavior.push(report)
+  }
+
   if id.sequence == @delivered[id.sender] { output.deliveries = @deliver(id.sender) }
   output
+}
+
+fn equivocation_in<T: Key + Copy + Owned>(
+  instance: Instance<T>,
+  id: BroadcastId,
+) -> Misbehavior<T>? {
+  rival = try instance.rival_proposal()
+  proposal = Message<T> { id, round: :propose, value: try instance.statement(id.sender, :propose) }
+  Misbehavior { member: id.sender, message: proposal, offense: :equivocation(rival) }
 }
 
 // Delivers a sender's next broadcasts, up to the first that hasn't been accepted.

@@ -159,3 +159,26 @@ test "a message about a broadcast that can't exist is reported, and isn't kept" 
   expect member.receive(3, bogus) == report(3, bogus, :no_such_broadcast)
   expect member.instances.is_empty()
 }
+
+test "a sender that told the others something else is reported once, when that's certain" {
+  var member = Member<Text>.new(Group.new(7, 2), 0)
+  proposal = message(:propose, 6, 0, "coffee")
+  echo = message(:echo, 6, 0, "tea")
+  _ = member.receive(6, proposal)
+
+  // Two echoes could both be lies.
+  for from in [1, 2] { expect member.receive(from, echo) == Output {} }
+  expect member.receive(3, echo) == report(6, proposal, :equivocation("tea"))
+  expect member.receive(4, echo) == Output {}
+}
+
+test "a sender is also caught if its proposal arrives after the echoes" {
+  var member = new_member()
+  for from in [1, 2] {
+    expect member.receive(from, message(:echo, 3, 0, "tea")) == Output {}
+  }
+
+  proposal = message(:propose, 3, 0, "coffee")
+  expect member.receive(3, proposal).misbehavior
+    == report(3, proposal, :equivocation("tea")).misbehavior
+}

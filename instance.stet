@@ -109,3 +109,15 @@ pub fn Instance.accepted(self) -> read T? {
   value = try @readies.vote_of(@me)
   if @readies.support(value) >= @group.delivery_quorum() { value } else { none }
 }
+
+// A value that the sender must have proposed to some honest member, though it told this one
+// something else.
+pub fn Instance.rival_proposal(self) -> read T? {
+  claim if result is some(rival) {
+    @statement(@sender, :propose) is some(told)
+      and told != rival
+      and @support(:echo, rival) > @group.faults
+  }
+
+  @echoes.rival_of(try @proposal, @group.join_quorum())
+}

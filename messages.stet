@@ -16,6 +16,8 @@ pub data Delivery<T: Owned> { id: BroadcastId, value: T }
 pub type Offense<T: Owned> =
   // It had already given this other value in the same round.
   | contradiction(T)
+  // It proposed this other value to someone else, since more members echoed it than can be faulty.
+  | equivocation(T)
   // It proposed a value for another member's broadcast.
   | impersonation
   // It named a sender outside the group, a negative sequence, or a broadcast that the observer is

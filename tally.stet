@@ -36,6 +36,15 @@ pub fn Tally.support(self, value: T) -> Size {
   @candidates.first_where(candidate => candidate.value == value)?.supporters else 0
 }
 
+// A value other than this one that has at least `quorum` supporters.
+pub fn Tally.rival_of(self, value: T, quorum: Size) -> read T? {
+  claim if result is some(rival) { rival != value and @support(rival) >= quorum }
+
+  (try @candidates.first_where(
+    candidate => candidate.supporters >= quorum and candidate.value != value
+  )).value
+}
+
 // Records a member's vote. Nobody gets a second one.
 pub fn Tally.add(edit self, member: Int, value: T) {
   require 0 <= member < @group_size and @vote_of(member) is none
