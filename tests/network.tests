@@ -1,0 +1,178 @@
+// Runs whole groups over a hostile network, through the package's public interface.
+import bracha { BroadcastId, Group, Member, Message, Misbehavior, Output, Round, TooEarly }
+import random
+
+const broadcasts_each = 6
+
+data Packet { from: Int, to: Int, message: Message<Int> }
+
+// The honest members come first, and the rest of the group's numbers belong to liars.
+type World {
+  group: Group,
+  honest: List<Member<Int>>,
+  // If it's set, each pair of members has one queue for each sender's broadcasts, and nothing
+  // overtakes a message that's stuck there. Otherwise messages arrive in any order.
+  has_queues: Bool,
+  rng: random.Rng,
+  in_flight: List<Packet> = [],
+  // The values that each honest member has delivered, by that member and their sender.
+  delivered: Map<(Int, Int), List<Int>> = Map(),
+  reports: List<Misbehavior<Int>> = [],
+}
+
+fn World.new(group: Group, liars: Int, has_queues: Bool, seed: Int) -> World {
+  honest = List.filled_by(group.size - liars, me => Member<Int>.new(group, me))
+  World { group, honest, has_queues, rng: random.new(seed) }
+}
+
+fn honest_value(sender: Int, sequence: Int) -> Int { 100 * (sender + 1) + sequence }
+
+fn World.carry_out(edit self, me: Int, output: Output<Int>) {
+  for message in output.messages {
+    for to in 0..@honest.size {
+      if to != me { @in_flight.push(Packet { from: me, to, message }) }
+    }
+  }
+
+  for delivery in output.deliveries {
+    edit values = @delivered.get_or_insert((me, delivery.id.sender), [])
+    expect delivery.id.sequence == values.size
+    values.push(delivery.value)
+  }
+
+  @reports.extend(output.misbehavior)
+}
+
+fn World.start_broadcasts(edit self) {
+  for me in 0..@honest.size {
+    sequence = @honest[me].next_sequence
+    if sequence == broadcasts_each { continue }
+    output = @honest[me].broadcast(honest_value(me, sequence)) catch TooEarly(_) { continue }
+    @carry_out(me, output)
+  }
+}
+
+// The liars split the honest members into two camps, and all back a different value to each. They
+// also skip some messages, so that only some members reach a quorum.
+fn World.lie(edit self) {
+  sender = @rng.below(@group.size)
+  id = BroadcastId { sender, sequence: @honest[@rng.below(@honest.size)].delivered[sender] }
+  border = @rng.below(@honest.size + 1)
+  for from in @honest.size..@group.size {
+    for to in 0..@honest.size {
+      for round in Round.all {
+        message = Message { id, round, value: Int(to < border) }
+        if @rng.below(5) > 0 { @in_flight.push(Packet { from, to, message }) }
+      }
+    }
+  }
+}
+
+// Offers the packets in flight to their members, apart from those that are held up. Returns whether
+// any was taken.
+fn World.pass_packets(edit self, is_stormy: Bool) -> Bool {
+  var packets = replace(edit @in_flight, []), held = List<Packet>(), has_moved = false
+  var stuck = Set<(Int, Int, Int)>()
+  if not @has_queues { @rng.shuffle(edit packets) }
+
+  for packet in take packets {
+    queue = (packet.from, packet.to, packet.message.id.sender)
+
+    // Member 0 is much slower than the rest, so it falls more than a window behind.
+    is_delayed = is_stormy and @rng.below(10) < (if packet.to == 0 { 9 } else { 3 })
+    if is_delayed or (@has_queues and stuck.has(queue)) or not @offer(packet) {
+      stuck.add(queue)
+      held.push(packet)
+    } else {
+      has_moved = true
+      if is_stormy and @rng.below(10) == 0 { held.push(packet) }
+    }
+  }
+
+  @in_flight = held + @in_flight
+  has_moved
+}
+
+fn World.offer(edit self, packet: Packet) -> Bool {
+  output = @honest[packet.to].receive(packet.from, packet.message) catch TooEarly(_) {
+    return false
+  }
+
+  @carry_out(packet.to, output)
+  true
+}
+
+// After a stormy spell, the liars fall silent and every message gets through.
+fn World.run(edit self) {
+  for _ in 0..30 {
+    @start_broadcasts()
+    @lie()
+    _ = @pass_packets(is_stormy: true)
+  }
+
+  loop {
+    @start_broadcasts()
+    if not @pass_packets(is_stormy: false) { return }
+  }
+}
+
+fn World.values(self, member: Int, sender: Int) -> List<Int> {
+  @delivered.get((member, sender)) else []
+}
+
+fn World.all_agree(self) -> Bool {
+  every member in 1..@honest.size {
+    every sender in 0..@group.size { @values(member, sender) == @values(0, sender) }
+  }
+}
+
+table Shape | size: Size | faults: Size {
+  pair      | 2          | 0
+  four      | 4          | 1
+  five      | 5          | 1
+  six       | 6          | 1
+  seven     | 7          | 2
+}
+
+type Window = Size where 1 <= it <= 3
+
+test "honest members end with the same deliveries, and blame only liars" (
+  shape: Shape,
+  window: Window,
+  has_queues: Bool,
+  seed: Int,
+) {
+  var world = World.new(Group.new(shape.size, shape.faults, window), shape.faults, has_queues, seed)
+  world.run()
+
+  expect world.all_agree()
+  for sender in 0..world.honest.size {
+    expect world.values(0, sender) == List.filled_by(broadcasts_each, n => honest_value(sender, n))
+  }
+
+  expect world.reports.all(report => report.member >= world.honest.size)
+  expect world.in_flight.all(packet => packet.from >= world.honest.size)
+}
+
+// Ten runs of a group of four, which states one fault.
+fn runs_with(liars: Int) -> List<World> {
+  List.filled_by(10, seed => {
+    var world = World.new(Group.new(4, 1, window: 2), liars, has_queues: true, seed)
+    world.run()
+    world
+  })
+}
+
+// These two show that the liars are strong enough for the test above to mean something.
+test "a liar gets some broadcasts delivered, and gets caught" {
+  worlds = runs_with(liars: 1)
+  expect worlds.all(world => not world.values(0, sender: 3).is_empty())
+
+  offenses = worlds.flat_map(world => world.reports.map(report => report.offense))
+  expect offenses.any(offense => offense is :contradiction(_))
+  expect offenses.any(offense => offense is :equivocation(_))
+}
+
+test "one liar more than the group states can split it" {
+  expect runs_with(liars: 2).any(world => not world.all_agree())
+}
