@@ -1,4 +1,7 @@
-// What members say to each other.
+// What members say to each other, and what they tell their users.
+
+import bytes { Bytes }
+import json { Json }
 
 // Each sender numbers its broadcasts from 0.
 pub data BroadcastId { sender: Int, sequence: Int }
@@ -9,6 +12,9 @@ pub type Round = propose | echo | ready
 
 // A message doesn't say who sent it, since a liar could forge that. The channel has to.
 pub data Message<T: Owned> { id: BroadcastId, round: Round, value: T }
+
+pub Message<T: Owned + Json> is Json
+pub Message<T: Owned + Bytes<For>> is Bytes
 
 pub data Delivery<T: Owned> { id: BroadcastId, value: T }
 
