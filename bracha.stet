@@ -64,6 +64,9 @@ pub type Member<T: Key + Copy + Owned> {
 
 pub fn Member.new(group: Group, me: Int) -> Member<T> fails NotAMember {
   claim fails == (not group.has(me))
+  claim if succeeds {
+    result.next_sequence == 0 and every count in result.delivered { count == 0 }
+  }
 
   if not group.has(me) { fail NotAMember { member: me } }
   Member { group, me, next_sequence: 0, delivered: List.filled(group.size, 0), instances: Map() }
@@ -73,6 +76,7 @@ pub fn Member.new(group: Group, me: Int) -> Member<T> fails NotAMember {
 pub fn Member.broadcast(edit self, value: T) -> Output<T> fails TooEarly {
   claim fails == (old @next_sequence - old @delivered[@me] >= @group.window)
   claim if fails { identical(self, old self) }
+  claim if succeeds { @has_delivered(result.deliveries, @me, old self) }
 
   id = BroadcastId { sender: @me, sequence: @next_sequence }
   if @is_too_early(id) { fail TooEarly { id } }
@@ -88,6 +92,16 @@ pub fn Member.broadcast(edit self, value: T) -> Output<T> fails TooEarly {
 pub fn Member.receive(edit self, from: Int, message: Message<T>) -> Output<T>
     fails NotAMember | TooEarly {
   claim if fails { identical(self, old self) }
+  claim if succeeds {
+    @has_delivered(result.deliveries, message.id.sender, old self)
+  }
+
+  // A member's message is only ever refused for lack of room.
+  claim if fails {
+    not @group.has(from)
+      or (@group.has(message.id.sender)
+        and message.id.sequence - @delivered[message.id.sender] >= @group.window)
+  }
 
   if not @group.has(from) { fail NotAMember { member: from } }
 
@@ -140,6 +154,7 @@ fn Member.record(edit self, from: Int, message: Message<T>) -> Output<T> {
   proved require not @is_too_early(message.id) and not @has_forgotten(message.id)
   proved require @statement(from, message.id, message.round) is none
   proved require if message.round == :propose { from == message.id.sender } else { from != @me }
+  claim @has_delivered(result.deliveries, message.id.sender, old self)
 
   id = message.id
   var output = Output<T> {}
@@ -171,13 +186,41 @@ fn equivocation_in<T: Key + Copy + Owned>(
 // Delivers a sender's next broadcasts, up to the first that hasn't been accepted.
 fn Member.deliver(edit self, sender: Int) -> List<Delivery<T>> {
   proved require @group.has(sender)
+  claim terminates
+  claim @has_delivered(result, sender, old self)
 
   var deliveries = List<Delivery<T>>()
   loop {
+    invariant @has_delivered(deliveries, sender, old self)
+    invariant every id, _ in @instances { (old @instances).has(id) }
+    decreases old @delivered[sender] + @group.window - @delivered[sender]
+
     id = BroadcastId { sender, sequence: @delivered[sender] }
     value = @instances.get(id)?.accepted() else return deliveries
     deliveries.push(Delivery { id, value })
     @delivered[sender] += 1
     @instances.swap_remove(BroadcastId { sender, sequence: id.sequence - @group.window })
   }
+}
+
+// The claims above are written in terms of these definitions, which are never compiled.
+
+// Whether these deliveries are a sender's next broadcasts, in order, with none left out or
+// repeated, and are all that has been delivered since `before`.
+spec fn Member.has_delivered(
+  self,
+  deliveries: [Delivery<T>],
+  sender: Int,
+  before: Member<T>,
+) -> Bool {
+  @group == before.group
+    and (every at, delivery in deliveries {
+      @group.has(sender)
+        and delivery.id.sender == sender
+        and delivery.id.sequence == before.delivered[sender] + at
+    })
+    and every member in 0..@group.size {
+      @delivered[member]
+        == before.delivered[member] + if member == sender { deliveries.size } else { 0 }
+    }
 }
