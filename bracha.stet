@@ -78,6 +78,16 @@ pub fn Member.broadcast(edit self, value: T) -> Output<T> fails TooEarly {
   claim if fails { identical(self, old self) }
   claim if succeeds { @has_delivered(result.deliveries, @me, old self) }
 
+  spec proposal = Message<T> {
+    id: BroadcastId { sender: old @me, sequence: old @next_sequence },
+    round: :propose,
+    value,
+  }
+
+  claim if succeeds {
+    @has_handled(@me, proposal, result, old self) and result.messages.has(proposal)
+  }
+
   id = BroadcastId { sender: @me, sequence: @next_sequence }
   if @is_too_early(id) { fail TooEarly { id } }
   @next_sequence += 1
@@ -139,7 +149,7 @@ fn Member.is_too_early(self, id: BroadcastId) -> Bool {
 
 // A broadcast is kept for a window after its delivery, to catch late contradictions. The others
 // need nothing more from this member, since it said that it was ready before it delivered.
-fn Member.has_forgotten(self, id: BroadcastId) -> Bool {
+internal fn Member.has_forgotten(self, id: BroadcastId) -> Bool {
   @group.has(id.sender) and id.sequence < @delivered[id.sender] - @group.window
 }
 
@@ -155,22 +165,34 @@ fn Member.record(edit self, from: Int, message: Message<T>) -> Output<T> {
   proved require @statement(from, message.id, message.round) is none
   proved require if message.round == :propose { from == message.id.sender } else { from != @me }
   claim @has_delivered(result.deliveries, message.id.sender, old self)
-
-  id = message.id
-  var output = Output<T> {}
-  if from == @me { output.messages.push(message) }
-
-  edit instance = @instances.get_or_insert_by(id, () => Instance.new(@group, @me, id.sender))
-  was_exposed = instance.rival_proposal() is not none
-  for round in instance.hear(from, message.round, message.value) {
-    output.messages.push(Message { ..message, round })
+  claim @has_handled(from, message, result, old self)
+  claim if from == @me {
+    result.messages.has(message)
+  } else {
+    every reply in result.messages { reply.round != :propose }
   }
 
+  id = message.id
+  edit instance = @instances.get_or_insert_by(id, () => Instance.new(@group, @me, id.sender))
+  was_exposed = instance.rival_proposal() is not none
+  var rounds = instance.hear(from, message.round, message.value)
+
+  // This member's own proposal has to be sent too.
+  if from == @me { rounds.insert(0, :propose) }
+  var output = Output { messages: rounds.map(round => Message { ..message, round }) }
   if not was_exposed and equivocation_in(instance, id) is some(report) {
     output.misbehavior.push(report)
   }
 
+  prove every round in rounds { (old self).statement(@me, id, round) is none }
+  prove every round in rounds { @statement(@me, id, round) == message.value }
+  prove every said in output.messages {
+    said.id == id and said.value == message.value and rounds.has(said.round)
+  }
+
   if id.sequence == @delivered[id.sender] { output.deliveries = @deliver(id.sender) }
+  prove not @has_forgotten(id)
+  prove every round in rounds { @statement(@me, id, round) == message.value }
   output
 }
 
@@ -187,12 +209,16 @@ fn equivocation_in<T: Key + Copy + Owned>(
 fn Member.deliver(edit self, sender: Int) -> List<Delivery<T>> {
   proved require @group.has(sender)
   claim terminates
-  claim @has_delivered(result, sender, old self)
+  claim @has_delivered(result, sender, old self) and @has_only_forgotten(old self)
+  claim @delivered[sender] <= old @delivered[sender] + @group.window
+  claim every delivery in result { @has_accepted(delivery) }
 
   var deliveries = List<Delivery<T>>()
   loop {
     invariant @has_delivered(deliveries, sender, old self)
-    invariant every id, _ in @instances { (old @instances).has(id) }
+    invariant @has_only_forgotten(old self)
+    invariant every delivery in deliveries { @has_accepted(delivery) }
+    invariant @delivered[sender] <= old @delivered[sender] + @group.window
     decreases old @delivered[sender] + @group.window - @delivered[sender]
 
     id = BroadcastId { sender, sequence: @delivered[sender] }
@@ -223,4 +249,98 @@ spec fn Member.has_delivered(
       @delivered[member]
         == before.delivered[member] + if member == sender { deliveries.size } else { 0 }
     }
+}
+
+// Whether a member has a message on record from another, or from itself.
+internal spec fn Member.holds(self, from: Int, message: Message<T>) -> Bool {
+  @statement(from, message.id, message.round) == message.value
+}
+
+internal spec fn Member.holds_nothing(self) -> Bool { @instances.size == 0 }
+
+// How many members it has a message on record from.
+internal spec fn Member.support(self, message: Message<T>) -> Int {
+  range_list(0, @group.size).count(from => @holds(from, message))
+}
+
+spec fn Member.has_accepted(self, delivery: Delivery<T>) -> Bool {
+  @instances.get(delivery.id) is some(instance) and instance.accepted() == delivery.value
+}
+
+// The only change to its records is that some broadcasts are forgotten, which had been delivered.
+spec fn Member.has_only_forgotten(self, before: Member<T>) -> Bool {
+  @me == before.me and @next_sequence == before.next_sequence and every id: BroadcastId {
+    if @has_forgotten(id) {
+      not @instances.has(id)
+    } else {
+      identical(@instances.get(id), before.instances.get(id))
+    }
+  }
+}
+
+// What a call does with a message. It's all that the proof of agreement knows about a call.
+internal spec fn Member.has_handled(
+  self,
+  from: Int,
+  message: Message<T>,
+  output: Output<T>,
+  before: Member<T>,
+) -> Bool {
+  // It records nothing but the message, and what it sends itself.
+  invents_nothing = every speaker: Int {
+    every said: Message<T> {
+      if @holds(speaker, said) {
+        before.holds(speaker, said)
+          or (speaker == from and said == message)
+          or (speaker == @me and output.messages.has(said))
+      }
+    }
+  }
+
+  // It only speaks in a round where it knows that it hasn't yet.
+  speaks_once = every said in output.messages {
+    said.id == message.id
+      and said.value == message.value
+      and (said.round != :propose or said == message)
+      and before.statement(@me, said.id, said.round) is none
+      and not before.has_forgotten(said.id)
+      and @holds(@me, said)
+  }
+
+  // It remembers what it has said, until it forgets the whole broadcast for good.
+  remembers = every said: Message<T> {
+    if before.holds(@me, said) { @holds(@me, said) or @has_forgotten(said.id) }
+  }
+
+  stays_forgotten = every id: BroadcastId {
+    if before.has_forgotten(id) { @has_forgotten(id) }
+  }
+
+  delivers_when_ready = every delivery in output.deliveries {
+    @holds(@me, Message { id: delivery.id, round: :ready, value: delivery.value })
+  }
+
+  @group == before.group
+    and @me == before.me
+    and invents_nothing
+    and speaks_once
+    and remembers
+    and stays_forgotten
+    and delivers_when_ready
+}
+
+// A member only holds messages that could be honest, and has a reason for each of its own.
+internal proof fn Member.has_reason(self, from: Int, message: Message<T>) {
+  require @holds(from, message)
+  claim @group.has(from) and @group.has(message.id.sender) and message.id.sequence >= 0
+  claim if message.id.sender == @me { message.id.sequence < @next_sequence }
+  claim if message.round == :propose { from == message.id.sender }
+  claim if from == @me and message.round == :echo {
+    @holds(message.id.sender, Message { ..message, round: :propose })
+  }
+
+  claim if from == @me and message.round == :ready {
+    @support(Message { ..message, round: :echo }) >= @group.echo_quorum()
+      or @support(message) > @group.join_quorum()
+  }
 }

@@ -17,6 +17,10 @@ pub type Instance<T: Key + Copy + Owned> {
   claim @echoes.group_size == @group.size and @readies.group_size == @group.size
   // A member echoes just what the sender told it.
   claim @echoes.vote_of(@me) == @proposal
+  // It's only ready with a value that a quorum echoed, or that enough others are ready with.
+  claim if @readies.vote_of(@me) is some(value) {
+    @echoes.support(value) >= @group.echo_quorum() or @readies.support(value) > @group.join_quorum()
+  }
 
 pub fn Instance.new(group: Group, me: Int, sender: Int) -> Instance<T> {
   require group.has(me) and group.has(sender)

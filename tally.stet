@@ -53,6 +53,8 @@ pub fn Tally.add(edit self, member: Int, value: T) {
     other == member or @vote_of(other) == (old self).vote_of(other)
   }
 
+  claim every other: T { @support(other) >= (old self).support(other) }
+
   choice = @candidates.find_where(candidate => candidate.value == value) else @candidates.size
   if choice == @candidates.size { @candidates.push(Candidate { value, supporters: 0 }) }
   @candidates[choice].supporters += 1
