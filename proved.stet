@@ -1,0 +1,101 @@
+// This file is only here for its proofs, and the package's users can't import it.
+//
+// It runs real Members in a network that an adversary controls. Any run of a group is some series
+// of calls of Network's methods, so Network's claims hold for every group, schedule and lie.
+
+part proofs/network
+
+import ./bracha { BroadcastId, Delivery, Group, Member, Message, Output }
+
+data Packet { from: Int, message: Message<Int> }
+
+// All that the honest members have done.
+data History {
+  group: Group,
+  liars: Set<Int>,
+  // What their users asked them to broadcast.
+  requests: List<Delivery<Int>> = [],
+  sent: List<Packet> = [],
+  deliveries: List<Delivery<Int>> = [],
+}
+
+// The liars' places in `members` are never used.
+pub type Network { members: List<Member<Int>>, history: History }
+  // No two honest members deliver different values for one broadcast.
+  claim every first in @history.deliveries {
+    every second in @history.deliveries {
+      if first.id == second.id { first.value == second.value }
+    }
+  }
+  // What's delivered in an honest member's name is what that member broadcast.
+  claim every delivery in @history.deliveries {
+    @history.liars.has(delivery.id.sender) or @history.requests.has(delivery)
+  }
+  // The rest is what the proof carries from one call to the next.
+  claim @history.is_sound() and @members.size == @history.group.size
+  claim every me, member in @members {
+    member.me == me and (@history.liars.has(me) or @history.explains(member))
+  }
+
+pub fn Network.new(group: Group, liars: Set<Int>) -> Network {
+  proved require range_list(0, group.size).count(member => liars.has(member)) <= group.faults
+
+  var members = List<Member<Int>>()
+  for me in 0..group.size {
+    invariant members.size == me
+    invariant every at, member in members {
+      member.me == at and member.group == group and member.holds_nothing()
+    }
+
+    members.push(Member.new(group, me) catch _ { never })
+  }
+
+  Network { members, history: History { group, liars } }
+}
+
+// Any honest member may broadcast any value at any time.
+pub fn Network.broadcast(edit self, me: Int, value: Int) {
+  require 0 <= me < @members.size and not @history.liars.has(me)
+
+  id = BroadcastId { sender: me, sequence: @members[me].next_sequence }
+  output = @members[me].broadcast(value) catch _ { return }
+  @history.requests.push(Delivery { id, value })
+  @history.add(me, output)
+
+  proof step_is_sound(
+    old @history,
+    @history,
+    (old @members)[me],
+    @members[me],
+    Packet { from: me, message: Message { id, round: :propose, value } },
+    output,
+  )
+  proof deliveries_are_safe(@history)
+}
+
+// A liar may send anything to anyone. An honest member's message may arrive at any time after it
+// was sent, any number of times, or never.
+pub fn Network.receive(edit self, me: Int, from: Int, message: Message<Int>) {
+  require 0 <= me < @members.size and not @history.liars.has(me)
+  require @history.liars.has(from) or @history.sent.has(Packet { from, message })
+
+  output = @members[me].receive(from, message) catch _ { return }
+  @history.add(me, output)
+
+  proof step_is_sound(
+    old @history,
+    @history,
+    (old @members)[me],
+    @members[me],
+    Packet { from, message },
+    output,
+  )
+  proof deliveries_are_safe(@history)
+}
+
+fn History.add(edit self, me: Int, output: Output<Int>) {
+  claim @requests == old @requests and @extends(old self, me, output)
+
+  @sent += output.messages.map(message => Packet { from: me, message })
+  @deliveries += output.deliveries
+}

@@ -1,0 +1,13 @@
+// The claims would be worth nothing if a Network couldn't deliver anything.
+test "the network that's proved about delivers a broadcast to each honest member" {
+  var network = Network.new(Group.new(4, 1), Set.of([3]))
+  network.broadcast(0, 42)
+
+  var passed = 0
+  while network.history.sent.get(passed) is some(packet) {
+    for me in 0..3 { network.receive(me, packet.from, packet.message) }
+    passed += 1
+  }
+
+  expect network.history.deliveries.map(delivery => delivery.value) == [42, 42, 42]
+}
