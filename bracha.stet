@@ -77,6 +77,9 @@ pub fn Member.broadcast(edit self, value: T) -> Output<T> fails TooEarly {
   claim fails == (old @next_sequence - old @delivered[@me] >= @group.window)
   claim if fails { identical(self, old self) }
   claim if succeeds { @has_delivered(result.deliveries, @me, old self) }
+  claim if succeeds {
+    every report in result.misbehavior { @has_seen_equivocation(report) }
+  }
 
   spec proposal = Message<T> {
     id: BroadcastId { sender: old @me, sequence: old @next_sequence },
@@ -104,6 +107,20 @@ pub fn Member.receive(edit self, from: Int, message: Message<T>) -> Output<T>
   claim if fails { identical(self, old self) }
   claim if succeeds {
     @has_delivered(result.deliveries, message.id.sender, old self)
+  }
+
+  claim if succeeds {
+    every report in result.misbehavior {
+      @has_seen_offense(from, message, report) or @has_seen_equivocation(report)
+    }
+  }
+
+  // A contradiction of anything on record is always reported.
+  claim if succeeds
+      and from != @me
+      and (old self).statement(from, message.id, message.round) is some(earlier)
+      and earlier != message.value {
+    result.misbehavior == [Misbehavior { member: from, message, offense: :contradiction(earlier) }]
   }
 
   // A member's message is only ever refused for lack of room.
@@ -166,6 +183,7 @@ fn Member.record(edit self, from: Int, message: Message<T>) -> Output<T> {
   proved require if message.round == :propose { from == message.id.sender } else { from != @me }
   claim @has_delivered(result.deliveries, message.id.sender, old self)
   claim @has_handled(from, message, result, old self)
+  claim every report in result.misbehavior { @has_seen_equivocation(report) }
   claim if from == @me {
     result.messages.has(message)
   } else {
@@ -327,6 +345,36 @@ internal spec fn Member.has_handled(
     and remembers
     and stays_forgotten
     and delivers_when_ready
+}
+
+// Whether a message is itself the offense that a report says it is.
+internal spec fn Member.has_seen_offense(
+  self,
+  from: Int,
+  message: Message<T>,
+  report: Misbehavior<T>,
+) -> Bool {
+  id = message.id
+  report.member == from and report.message == message and match report.offense {
+    :contradiction(earlier) =>
+      earlier != message.value and @holds(from, Message { ..message, value: earlier })
+    :equivocation(_) => false
+    :impersonation => message.round == :propose and from != id.sender
+    :no_such_broadcast => not @group.has(id.sender)
+      or id.sequence < 0
+      or (id.sender == @me and id.sequence >= @next_sequence)
+  }
+}
+
+// Whether the accused proposed one value to this member, and too many have echoed another for them
+// all to be lying.
+internal spec fn Member.has_seen_equivocation(self, report: Misbehavior<T>) -> Bool {
+  told = report.message
+  report.offense is :equivocation(rival)
+    and rival != told.value
+    and told.round == :propose
+    and @holds(report.member, told)
+    and @support(Message { id: told.id, round: :echo, value: rival }) > @group.faults
 }
 
 // A member only holds messages that could be honest, and has a reason for each of its own.

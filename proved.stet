@@ -5,7 +5,7 @@
 
 part proofs/network
 
-import ./bracha { BroadcastId, Delivery, Group, Member, Message, Output }
+import ./bracha { BroadcastId, Delivery, Group, Member, Message, Misbehavior, Output }
 
 data Packet { from: Int, message: Message<Int> }
 
@@ -17,6 +17,7 @@ data History {
   requests: List<Delivery<Int>> = [],
   sent: List<Packet> = [],
   deliveries: List<Delivery<Int>> = [],
+  reports: List<Misbehavior<Int>> = [],
 }
 
 // The liars' places in `members` are never used.
@@ -31,6 +32,8 @@ pub type Network { members: List<Member<Int>>, history: History }
   claim every delivery in @history.deliveries {
     @history.liars.has(delivery.id.sender) or @history.requests.has(delivery)
   }
+  // No honest member is reported for misbehavior.
+  claim every report in @history.reports { @history.liars.has(report.member) }
   // The rest is what the proof carries from one call to the next.
   claim @history.is_sound() and @members.size == @history.group.size
   claim every me, member in @members {
@@ -71,6 +74,9 @@ pub fn Network.broadcast(edit self, me: Int, value: Int) {
     output,
   )
   proof deliveries_are_safe(@history)
+  prove every report in output.misbehavior { @history.liars.has(report.member) } by {
+    equivocator_is_a_liar(@history, @members[me], report)
+  }
 }
 
 // A liar may send anything to anyone. An honest member's message may arrive at any time after it
@@ -91,11 +97,20 @@ pub fn Network.receive(edit self, me: Int, from: Int, message: Message<Int>) {
     output,
   )
   proof deliveries_are_safe(@history)
+  prove every report in output.misbehavior { @history.liars.has(report.member) } by {
+    if @members[me].has_seen_equivocation(report) {
+      equivocator_is_a_liar(@history, @members[me], report)
+    } else {
+      offender_is_a_liar(@history, @members[me], Packet { from, message }, report)
+    }
+  }
 }
 
 fn History.add(edit self, me: Int, output: Output<Int>) {
+  claim @reports == old @reports + output.misbehavior
   claim @requests == old @requests and @extends(old self, me, output)
 
   @sent += output.messages.map(message => Packet { from: me, message })
   @deliveries += output.deliveries
+  @reports += output.misbehavior
 }

@@ -26,7 +26,7 @@ spec fn History.has_quorum(self, id: BroadcastId, value: Int) -> Bool {
 // Why an honest member may have sent a message.
 spec fn History.justifies(self, packet: Packet) -> Bool {
   message = packet.message
-  match message.round {
+  @group.has(message.id.sender) and message.id.sequence >= 0 and match message.round {
     :propose => packet.from == message.id.sender
       and @requests.has(Delivery { id: message.id, value: message.value })
     :echo => @allows(message.id.sender, Message { ..message, round: :propose })
@@ -211,5 +211,42 @@ proof fn ready_has_quorum(
     prove before.backers(echo) <= after.backers(echo)
   } else {
     prove member.support(echo) <= after.backers(echo)
+  }
+}
+
+proof fn equivocator_is_a_liar(history: History, observer: Member<Int>, report: Misbehavior<Int>) {
+  require history.is_sound()
+    and history.explains(observer)
+    and observer.has_seen_equivocation(report)
+  claim history.liars.has(report.member)
+
+  observer.has_reason(report.member, report.message)
+  if report.offense is :equivocation(rival) {
+    spec echo = Message<Int> { id: report.message.id, round: :echo, value: rival }
+    some_member_is_honest(history, from => observer.holds(from, echo))
+    prove history.allows(report.member, Message { ..echo, round: :propose })
+  }
+}
+
+proof fn offender_is_a_liar(
+  history: History,
+  observer: Member<Int>,
+  packet: Packet,
+  report: Misbehavior<Int>,
+) {
+  require history.is_sound() and history.explains(observer) and not history.liars.has(observer.me)
+  require history.allows(packet.from, packet.message)
+  require observer.has_seen_offense(packet.from, packet.message, report)
+  claim history.liars.has(report.member)
+
+  // An honest member only mentions a broadcast of the observer's that the observer has proposed.
+  spec message = packet.message
+  spec proposal = Message { ..message, round: :propose }
+  if not history.liars.has(packet.from) and message.id.sender == observer.me {
+    prove history.justifies(packet)
+    if message.round == :ready { quorum_was_proposed(history, message.id, message.value) }
+    prove history.allows(observer.me, proposal)
+    if observer.holds(observer.me, proposal) { observer.has_reason(observer.me, proposal) }
+    prove message.id.sequence < observer.next_sequence
   }
 }
