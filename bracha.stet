@@ -115,6 +115,15 @@ pub fn Member.receive(edit self, from: Int, message: Message<T>) -> Output<T>
     }
   }
 
+  // Another member's first echo or ready in a round is counted, if its broadcast is in the window.
+  claim if succeeds
+      and from != @me
+      and message.round != :propose
+      and @may_exist(message.id)
+      and not (old self).has_forgotten(message.id) {
+    @holds(from, message) or (old self).statement(from, message.id, message.round) is not none
+  }
+
   // A contradiction of anything on record is always reported.
   claim if succeeds
       and from != @me
@@ -182,7 +191,8 @@ fn Member.record(edit self, from: Int, message: Message<T>) -> Output<T> {
   proved require @statement(from, message.id, message.round) is none
   proved require if message.round == :propose { from == message.id.sender } else { from != @me }
   claim @has_delivered(result.deliveries, message.id.sender, old self)
-  claim @has_handled(from, message, result, old self)
+  claim @has_handled(from, message, result, old self) and @holds(from, message)
+  claim @next_sequence == old @next_sequence
   claim every report in result.misbehavior { @has_seen_equivocation(report) }
   claim if from == @me {
     result.messages.has(message)

@@ -1,0 +1,142 @@
+// Compares a Member with a plain model, which keeps one list of all that has been said. The
+// messages are arbitrary, so this also covers groups that have more liars than they state.
+import bracha {
+  BroadcastId, Delivery, Group, Member, Message, Misbehavior, Offense, Output, Round, TooEarly,
+}
+import random
+
+data Statement { from: Int, message: Message<Int> }
+
+// It plays member 0.
+type Model {
+  size: Int,
+  faults: Int,
+  window: Int,
+  said: List<Statement> = [],
+  delivered: List<BroadcastId> = [],
+  exposed: List<BroadcastId> = [],
+}
+
+fn Model.value(self, from: Int, id: BroadcastId, round: Round) -> Int? {
+  @said.first_where(
+    said => said.from == from and said.message.id == id and said.message.round == round
+  )?.message.value
+}
+
+fn Model.support(self, message: Message<Int>) -> Int {
+  @said.count(said => said.message == message)
+}
+
+fn Model.next_delivery(self, sender: Int) -> BroadcastId {
+  BroadcastId { sender, sequence: @delivered.count(id => id.sender == sender) }
+}
+
+// Returns none for a broadcast that's too early.
+fn Model.broadcast(edit self, value: Int) -> Output<Int>? {
+  id = BroadcastId {
+    sender: 0,
+    sequence: @said.count(said => said.from == 0 and said.message.round == :propose),
+  }
+
+  if id.sequence >= @next_delivery(0).sequence + @window { return none }
+
+  proposal = Message { id, round: :propose, value }
+  @said.push(Statement { from: 0, message: proposal })
+  output = @react(id)
+  Output { ..output, messages: [proposal] + output.messages }
+}
+
+fn Model.receive(edit self, from: Int, message: Message<Int>) -> Output<Int>? {
+  id = message.id
+  if not (0 <= id.sender < @size)
+      or id.sequence < 0
+      or (id.sender == 0 and @value(0, id, :propose) is none) {
+    return blame(from, message, :no_such_broadcast)
+  }
+
+  if message.round == :propose and from != id.sender { return blame(from, message, :impersonation) }
+  next = @next_delivery(id.sender).sequence
+  if id.sequence >= next + @window { return none }
+  if id.sequence < next - @window { return Output {} }
+  if @value(from, id, message.round) is some(earlier) {
+    return if earlier == message.value {
+      Output {}
+    } else {
+      blame(from, message, :contradiction(earlier))
+    }
+  }
+
+  @said.push(Statement { from, message })
+  @react(id)
+}
+
+fn blame(member: Int, message: Message<Int>, offense: Offense<Int>) -> Output<Int> {
+  Output { misbehavior: [Misbehavior { member, message, offense }] }
+}
+
+// Tries each of the protocol's rules on each value.
+fn Model.react(edit self, id: BroadcastId) -> Output<Int> {
+  var output = Output<Int> {}
+  proposed = @value(id.sender, id, :propose)
+  if proposed is some(value) { @say_once(Message { id, round: :echo, value }, edit output) }
+
+  for value in [0, 1] {
+    echoes = @support(Message { id, round: :echo, value })
+    ready = Message { id, round: :ready, value }
+    if 2 * echoes > @size + @faults or @support(ready) > @faults { @say_once(ready, edit output) }
+
+    if proposed is some(told) and told != value and echoes > @faults and not @exposed.has(id) {
+      @exposed.push(id)
+      output.misbehavior = blame(
+        id.sender,
+        Message { id, round: :propose, value: told },
+        :equivocation(value),
+      ).misbehavior
+    }
+  }
+
+  loop {
+    next = @next_delivery(id.sender)
+    value = @value(0, next, :ready) else return output
+    if @support(Message { id: next, round: :ready, value }) <= 2 * @faults { return output }
+    @delivered.push(next)
+    output.deliveries.push(Delivery { id: next, value })
+  }
+}
+
+fn Model.say_once(edit self, message: Message<Int>, edit output: Output<Int>) {
+  if @value(0, message.id, message.round) is not none { return }
+  @said.push(Statement { from: 0, message })
+  output.messages.push(message)
+}
+
+type Faults = Size where it <= 2
+type Spares = Size where it <= 2
+type Window = Size where 1 <= it <= 2
+
+test "a member answers as the model does" (
+  faults: Faults,
+  spares: Spares,
+  window: Window,
+  seed: Int,
+) {
+  size = max(3 * faults + 1 + spares, 2)
+  var member = Member<Int>.new(Group.new(size, faults, window), 0)
+  var model = Model { size, faults, window }, rng = random.new(seed)
+  for _ in 0..400 {
+    // Most messages back one value and name one of two senders, so that quorums do form.
+    value = Int(rng.below(5) == 0)
+    if rng.below(20) == 0 {
+      expect (some(member.broadcast(value)) catch TooEarly(_) { none }) == model.broadcast(value)
+      continue
+    }
+
+    sender = if rng.below(20) == 0 { rng.below(size + 2) - 1 } else { rng.below(2) }
+    offset = if rng.below(2) == 0 { rng.below(7) - 3 } else { 0 }
+    id = BroadcastId { sender, sequence: model.next_delivery(sender).sequence + offset }
+    (from, message) =
+      (1 + rng.below(size - 1), Message { id, round: Round.all[rng.below(3)], value })
+    expect (some(member.receive(from, message)) catch TooEarly(_) { none })
+      == model.receive(from, message)
+  }
+}
