@@ -1,0 +1,151 @@
+// The terms that Member's claims are written in. None of this is compiled.
+
+part of bracha
+
+// Whether these deliveries are a sender's next broadcasts, in order, with none left out or
+// repeated, and are all that has been delivered since `before`.
+spec fn Member.has_delivered(
+  self,
+  deliveries: [Delivery<T>],
+  sender: Int,
+  before: Member<T>,
+) -> Bool {
+  @group == before.group
+    and (every at, delivery in deliveries {
+      @group.has(sender)
+        and delivery.id.sender == sender
+        and delivery.id.sequence == before.delivered[sender] + at
+    })
+    and every member in 0..@group.size {
+      @delivered[member]
+        == before.delivered[member] + if member == sender { deliveries.size } else { 0 }
+    }
+}
+
+// Whether a member has a message on record from another, or from itself.
+internal spec fn Member.holds(self, from: Int, message: Message<T>) -> Bool {
+  @statement(from, message.id, message.round) == message.value
+}
+
+internal spec fn Member.holds_nothing(self) -> Bool { @instances.size == 0 }
+
+// How many members it has a message on record from.
+internal spec fn Member.support(self, message: Message<T>) -> Int {
+  claim if @instances.get(message.id) is some(instance) {
+    result == instance.support(message.round, message.value)
+  }
+
+  range_list(0, @group.size).count(from => @holds(from, message))
+}
+
+spec fn Member.has_accepted(self, delivery: Delivery<T>) -> Bool {
+  @instances.get(delivery.id) is some(instance) and instance.accepted() == delivery.value
+}
+
+// The only change to its records is that some broadcasts are forgotten, which had been delivered.
+spec fn Member.has_only_forgotten(self, before: Member<T>) -> Bool {
+  @me == before.me and @next_sequence == before.next_sequence and every id: BroadcastId {
+    if @has_forgotten(id) {
+      not @instances.has(id)
+    } else {
+      identical(@instances.get(id), before.instances.get(id))
+    }
+  }
+}
+
+// What a call does with a message. It's all that the proof of agreement knows about a call.
+internal spec fn Member.has_handled(
+  self,
+  from: Int,
+  message: Message<T>,
+  output: Output<T>,
+  before: Member<T>,
+) -> Bool {
+  // It records nothing but the message, and what it sends itself.
+  invents_nothing = every speaker: Int {
+    every said: Message<T> {
+      if @holds(speaker, said) {
+        before.holds(speaker, said)
+          or (speaker == from and said == message)
+          or (speaker == @me and output.messages.has(said))
+      }
+    }
+  }
+
+  // It only speaks in a round where it knows that it hasn't yet.
+  speaks_once = every said in output.messages {
+    said.id == message.id
+      and said.value == message.value
+      and (said.round != :propose or said == message)
+      and before.statement(@me, said.id, said.round) is none
+      and not before.has_forgotten(said.id)
+      and @holds(@me, said)
+  }
+
+  // It remembers what it has said, until it forgets the whole broadcast for good.
+  remembers = every said: Message<T> {
+    if before.holds(@me, said) { @holds(@me, said) or @has_forgotten(said.id) }
+  }
+
+  stays_forgotten = every id: BroadcastId {
+    if before.has_forgotten(id) { @has_forgotten(id) }
+  }
+
+  delivers_when_ready = every delivery in output.deliveries {
+    @holds(@me, Message { id: delivery.id, round: :ready, value: delivery.value })
+  }
+
+  @group == before.group
+    and @me == before.me
+    and invents_nothing
+    and speaks_once
+    and remembers
+    and stays_forgotten
+    and delivers_when_ready
+}
+
+// Whether a message is itself the offense that a report says it is.
+internal spec fn Member.has_seen_offense(
+  self,
+  from: Int,
+  message: Message<T>,
+  report: Misbehavior<T>,
+) -> Bool {
+  id = message.id
+  report.member == from and report.message == message and match report.offense {
+    :contradiction(earlier) =>
+      earlier != message.value and @holds(from, Message { ..message, value: earlier })
+    :equivocation(_) => false
+    :impersonation => message.round == :propose and from != id.sender
+    :no_such_broadcast => not @group.has(id.sender)
+      or id.sequence < 0
+      or (id.sender == @me and id.sequence >= @next_sequence)
+  }
+}
+
+// Whether the accused proposed one value to this member, and too many have echoed another for them
+// all to be lying.
+internal spec fn Member.has_seen_equivocation(self, report: Misbehavior<T>) -> Bool {
+  told = report.message
+  report.offense is :equivocation(rival)
+    and rival != told.value
+    and told.round == :propose
+    and @holds(report.member, told)
+    and @support(Message { id: told.id, round: :echo, value: rival }) > @group.faults
+}
+
+// A member only holds messages that could be honest, and has a reason for each of its own.
+internal proof fn Member.has_reason(self, from: Int, message: Message<T>) {
+  require @holds(from, message)
+  claim @group.has(from) and @group.has(message.id.sender) and message.id.sequence >= 0
+  claim if message.id.sender == @me { message.id.sequence < @next_sequence }
+  claim if message.round == :propose { from == message.id.sender }
+  claim if from == @me and message.round == :echo {
+    @holds(message.id.sender, Message { ..message, round: :propose })
+  }
+
+  claim if from == @me and message.round == :ready {
+    @support(Message { ..message, round: :echo }) >= @group.echo_quorum()
+      or @support(message) > @group.join_quorum()
+  }
+}
