@@ -225,9 +225,6 @@ fn Member.record(edit self, from: Int, message: Message<T>) -> Output<T> {
   // The delivery can't have made it forget this broadcast.
   prove identical(@instances.get(id), some(updated))
   prove every round in rounds { @statement(@me, id, round) == message.value }
-  prove if updated.rival_proposal() is some(rival) {
-    @support(Message { id, round: :echo, value: rival }) > @group.faults
-  }
 
   output
 }

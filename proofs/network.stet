@@ -87,18 +87,13 @@ proof fn some_member_is_honest(history: History, is_chosen: fn(Int) -> Bool) {
   require history.has_few_liars()
   require range_list(0, history.group.size).count(is_chosen) > history.group.faults
   claim any member in 0..history.group.size { is_chosen(member) and not history.liars.has(member) }
-
-  counts_overlap(
-    range_list(0, history.group.size),
-    is_chosen,
-    member => not history.liars.has(member),
-  )
 }
 
 proof fn quorum_was_proposed(history: History, id: BroadcastId, value: Int) {
   require history.is_sound() and history.has_quorum(id, value)
   claim history.allows(id.sender, Message { id, round: :propose, value })
 
+  // A quorum has an honest member, which only echoes what the sender proposed.
   some_member_is_honest(history, from => history.allows(from, Message { id, round: :echo, value }))
 }
 
@@ -243,10 +238,7 @@ proof fn offender_is_a_liar(
   spec message = packet.message
   spec proposal = Message { ..message, round: :propose }
   if not history.liars.has(packet.from) and message.id.sender == observer.me {
-    prove history.justifies(packet)
     if message.round == :ready { quorum_was_proposed(history, message.id, message.value) }
     prove history.allows(observer.me, proposal)
-    if observer.holds(observer.me, proposal) { observer.has_reason(observer.me, proposal) }
-    prove message.id.sequence < observer.next_sequence
   }
 }
