@@ -1,2 +1,82 @@
 # bracha
-Bracha's reliable broadcast for any payload. SPEC.md describes it, and NOTES.md lists its rules.
+Bracha's reliable broadcast, for a group in which some members may lie. While fewer than a third of the members are faulty, the honest ones deliver the same value for each broadcast, even if its sender tells them different things.
+
+The package does no input or output. You bring channels that identify their senders, and each call returns the messages to send, the values to deliver and the misbehavior that it saw.
+
+    stet add PATH/TO/THIS/FOLDER you/bracha
+
+```stet
+import you/bracha { Group, Member, Message, Output, TooEarly }
+import json
+
+fn carry_out(output: Output<Text>) {
+  // A real program sends each message to every other member.
+  for message in output.messages { Console.print("send {json.encode(message)}") }
+  for delivery in output.deliveries { Console.print("deliver {delivery.value}") }
+  for report in output.misbehavior { Console.print("member {report.member} misbehaved") }
+}
+
+// Returns false if the channel has to offer this message again later.
+fn on_message(edit member: Member<Text>, from: Int, message: Message<Text>) -> Bool {
+  output = member.receive(from, message) catch TooEarly(_) { return false }
+  carry_out(output)
+  true
+}
+
+fn main() {
+  var member = Member<Text>.new(Group.new(size: 4, faults: 1), me: 0)
+  carry_out(member.broadcast("hello"))
+
+  // Members 1 and 2 answer, which is enough without member 3.
+  for round in ["echo", "ready"] {
+    wire = `{"id":{"sender":0,"sequence":0},"value":"hello","round":"` + round + `"}`
+    for from in [1, 2] { _ = on_message(edit member, from, json.decode<Message<Text>>(wire)) }
+  }
+}
+```
+That prints a proposal, an echo and a ready message, and then `deliver hello`. demo/main.stet runs a whole group with a liar in it.
+
+| Call | What it does |
+|-|-|
+| `Group.new(size, faults, window = 64)` | Describes the group, whose members are numbered from 0. It fails unless `size > 3 * faults`. Give every member the same three numbers. |
+| `Member<T>.new(group, me)` | Makes one member, with payloads of type T. |
+| `member.broadcast(value)` | Starts its next broadcast, whose number is `member.next_sequence`. It fails with `TooEarly` while a whole window of its own are undelivered. |
+| `member.receive(from, message)` | Handles a message. Messages may come in any order, and more than once. |
+| `member.delivered[sender]` | How many of that sender's broadcasts have been delivered. |
+
+A payload can be any type that can be a Map's key, such as text, bytes, integers, and records or lists of them. Send one that has floats or Maps as bytes. A message can be written as JSON or bytes if its payload can.
+
+## What the channels have to do
+- **Say truly who sent each message,** and get every honest member's message through in the end.
+- **Offer a message again if it was `TooEarly`.** A member only has room for each sender's next `window` broadcasts, and an honest member may be further ahead than that. Leave the message with the peer, as by not acknowledging it. If you queue it yourself, a liar can fill that queue.
+- **Let other senders' broadcasts pass it.** Pausing a peer's whole connection can deadlock the group. A stream for each peer and each `message.id.sender` is safe to pause.
+- **Limit a payload's size,** or use a type that does, such as `type Note = Text where it.size <= 1024`. A member keeps up to two windows of each sender's broadcasts. Each holds three copies of its payload if nobody lies, and `2 * size + 1` values at worst.
+
+## What's reported
+| Offense | The member |
+|-|-|
+| `contradiction` | gave two values in one round of one broadcast |
+| `equivocation` | proposed one value to the observer, and must have proposed another to someone else |
+| `impersonation` | proposed a value for another member's broadcast |
+| `no_such_broadcast` | named a broadcast that can't exist |
+
+## What's proved
+proved.stet runs real members in a network where liars send anything, and honest messages are delayed, repeated or lost. For a group of any size, with no more liars than it states:
+- No two honest members deliver different values for one broadcast.
+- What's delivered in an honest member's name is what that member broadcast.
+- No honest member is reported for misbehavior.
+
+However many members lie:
+- Each sender's broadcasts are delivered in order, once each, with no gaps.
+- Each member counts once per round.
+- A member holds at most two windows of each sender's broadcasts. In each, it holds one proposal, and one echo and one ready from each member, at most.
+- A message that contradicts one that's still on record is reported.
+- A call that fails changes nothing.
+- A group is refused exactly when it's too small for its faults, or has a window of 0.
+
+The proofs are checked with Int payloads, and those in the second list with Text too.
+
+## What's only tested
+- That broadcasts do get through: every honest member delivers an honest member's broadcasts, and any that another honest member delivered. It's tested on groups of up to seven, with liars, delays and a slow member.
+- That the other three offenses are reported when they should be. All of a member's answers are compared with a plain model's.
+- That messages read back from JSON and from bytes.
