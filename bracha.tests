@@ -44,6 +44,13 @@ test "a broadcast waits for its sender's earlier ones, and for nobody else's" {
   expect member.delivered == [0, 1, 0, 3]
 }
 
+test "all the broadcasts that waited for an earlier one are delivered with it" {
+  var member = new_member()
+  count = each(12, 64)
+  for sequence in reverse 1..count { expect settle(edit member, 3, sequence, "{sequence}") == [] }
+  expect settle(edit member, 3, 0, "0") == List.filled_by(count, sequence => "{sequence}")
+}
+
 test "a member that repeats itself counts once" {
   var member = new_member()
   round = each(Round.echo, Round.ready)
@@ -75,6 +82,18 @@ test "a message beyond the window is refused until there's room for it" {
   expect settle(edit member, 3, 0, "first") == ["first"]
   expect member.receive(3, early).messages == [message(:echo, 3, 2, "third")]
   expect member.receive(3, message(:echo, 3, Int.max_value(), "last")) fails TooEarly { .. }
+}
+
+test "the default window has room for 64 of each sender's broadcasts, and no more" {
+  var member = Member<Text>.new(Group.new(4, 1), 0)
+  for sequence in 0..64 {
+    expect member.receive(1, message(:propose, 1, sequence, "tea"))
+      == Output { messages: [message(:echo, 1, sequence, "tea")] }
+    expect member.broadcast("tea").messages[0] == message(:propose, 0, sequence, "tea")
+  }
+
+  expect member.receive(1, message(:propose, 1, 64, "tea")) fails TooEarly { .. }
+  expect member.broadcast("tea") fails TooEarly { .. }
 }
 
 test "a member can't get more than a window ahead with its own broadcasts" {
@@ -161,15 +180,17 @@ test "a message about a broadcast that can't exist is reported, and isn't kept" 
 }
 
 test "a sender that told the others something else is reported once, when that's certain" {
-  var member = Member<Text>.new(Group.new(7, 2), 0)
-  proposal = message(:propose, 6, 0, "coffee")
-  echo = message(:echo, 6, 0, "tea")
-  _ = member.receive(6, proposal)
+  faults = Size(each(2, 3, 33))
+  liar = 3 * faults
+  var member = Member<Text>.new(Group.new(liar + 1, faults), 0)
+  proposal = message(:propose, liar, 0, "coffee")
+  echo = message(:echo, liar, 0, "tea")
+  _ = member.receive(liar, proposal)
 
-  // Two echoes could both be lies.
-  for from in [1, 2] { expect member.receive(from, echo) == Output {} }
-  expect member.receive(3, echo) == report(6, proposal, :equivocation("tea"))
-  expect member.receive(4, echo) == Output {}
+  // This many echoes could all be lies.
+  for from in 1..=faults { expect member.receive(from, echo) == Output {} }
+  expect member.receive(faults + 1, echo) == report(liar, proposal, :equivocation("tea"))
+  expect member.receive(faults + 2, echo) == Output {}
 }
 
 test "a sender is also caught if its proposal arrives after the echoes" {

@@ -20,3 +20,8 @@ test quorums {
   7, 2  => (5, 3, 5)
   10, 1 => (6, 2, 3)
 }
+
+test "the window is 64 unless it's given" {
+  expect Group.new(4, 1).window == 64
+  expect Group.new(4, 1, window: 5).window == 5
+}
