@@ -110,7 +110,7 @@ fn Model.say_once(edit self, message: Message<Int>, edit output: Output<Int>) {
   output.messages.push(message)
 }
 
-type Faults = Size where it <= 2
+type Faults = Size where it <= 4
 type Spares = Size where it <= 2
 type Window = Size where 1 <= it <= 2
 

@@ -2,9 +2,10 @@
 import bracha { BroadcastId, Group, Member, Message, Misbehavior, Output, Round, TooEarly }
 import random
 
-const broadcasts_each = 6
-
 data Packet { from: Int, to: Int, message: Message<Int> }
+
+// A storm delays and repeats messages. An outage cuts member 0 off.
+type Weather = calm | storm | outage
 
 // The honest members come first, and the rest of the group's numbers belong to liars.
 type World {
@@ -14,6 +15,7 @@ type World {
   // overtakes a message that's stuck there. Otherwise messages arrive in any order.
   has_queues: Bool,
   rng: random.Rng,
+  broadcasts_each: Int = 6,
   in_flight: List<Packet> = [],
   // The values that each honest member has delivered, by that member and their sender.
   delivered: Map<(Int, Int), List<Int>> = Map(),
@@ -25,7 +27,7 @@ fn World.new(group: Group, liars: Int, has_queues: Bool, seed: Int) -> World {
   World { group, honest, has_queues, rng: random.new(seed) }
 }
 
-fn honest_value(sender: Int, sequence: Int) -> Int { 100 * (sender + 1) + sequence }
+fn honest_value(sender: Int, sequence: Int) -> Int { 1000 * (sender + 1) + sequence }
 
 fn World.carry_out(edit self, me: Int, output: Output<Int>) {
   for message in output.messages {
@@ -46,7 +48,7 @@ fn World.carry_out(edit self, me: Int, output: Output<Int>) {
 fn World.start_broadcasts(edit self) {
   for me in 0..@honest.size {
     sequence = @honest[me].next_sequence
-    if sequence == broadcasts_each { continue }
+    if sequence == @broadcasts_each { continue }
     output = @honest[me].broadcast(honest_value(me, sequence)) catch TooEarly(_) { continue }
     @carry_out(me, output)
   }
@@ -68,24 +70,41 @@ fn World.lie(edit self) {
   }
 }
 
+// The liars back a broadcast as honest members would, but tell member 0 nothing.
+fn World.back_in_secret(edit self, sender: Int, sequence: Int) {
+  (id, value) = (BroadcastId { sender, sequence }, honest_value(sender, sequence))
+  for from in @honest.size..@group.size {
+    for round in Round.all {
+      if round == :propose and from != sender { continue }
+      for to in 1..@honest.size {
+        @in_flight.push(Packet { from, to, message: Message { id, round, value } })
+      }
+    }
+  }
+}
+
 // Offers the packets in flight to their members, apart from those that are held up. Returns whether
 // any was taken.
-fn World.pass_packets(edit self, is_stormy: Bool) -> Bool {
+fn World.pass_packets(edit self, weather: Weather) -> Bool {
   var packets = replace(edit @in_flight, []), held = List<Packet>(), has_moved = false
   var stuck = Set<(Int, Int, Int)>()
   if not @has_queues { @rng.shuffle(edit packets) }
 
   for packet in take packets {
     queue = (packet.from, packet.to, packet.message.id.sender)
+    is_delayed = match weather {
+      :calm => false
+      // Member 0 is much slower than the rest, so it falls more than a small window behind.
+      :storm => @rng.below(10) < (if packet.to == 0 { 9 } else { 3 })
+      :outage => packet.from == 0 or packet.to == 0
+    }
 
-    // Member 0 is much slower than the rest, so it falls more than a window behind.
-    is_delayed = is_stormy and @rng.below(10) < (if packet.to == 0 { 9 } else { 3 })
     if is_delayed or (@has_queues and stuck.has(queue)) or not @offer(packet) {
       stuck.add(queue)
       held.push(packet)
     } else {
       has_moved = true
-      if is_stormy and @rng.below(10) == 0 { held.push(packet) }
+      if weather == :storm and @rng.below(10) == 0 { held.push(packet) }
     }
   }
 
@@ -107,12 +126,25 @@ fn World.run(edit self) {
   for _ in 0..30 {
     @start_broadcasts()
     @lie()
-    _ = @pass_packets(is_stormy: true)
+    _ = @pass_packets(:storm)
   }
 
   loop {
     @start_broadcasts()
-    if not @pass_packets(is_stormy: false) { return }
+    if not @pass_packets(:calm) { return }
+  }
+}
+
+// Member 0 is cut off while every other member, liars too, makes all of its broadcasts, a whole
+// window at a time.
+fn World.leave_member_0_behind(edit self) {
+  for first in 0..@broadcasts_each by @group.window {
+    for sequence in first..min(first + @group.window, @broadcasts_each) {
+      @start_broadcasts()
+      for sender in 1..@group.size { @back_in_secret(sender, sequence) }
+    }
+
+    while @pass_packets(:outage) {}
   }
 }
 
@@ -124,6 +156,16 @@ fn World.all_agree(self) -> Bool {
   every member in 1..@honest.size {
     every sender in 0..@group.size { @values(member, sender) == @values(0, sender) }
   }
+}
+
+fn World.expect_all_delivered(self) {
+  expect @all_agree()
+  for sender in 0..@honest.size {
+    expect @values(0, sender) == List.filled_by(@broadcasts_each, n => honest_value(sender, n))
+  }
+
+  expect @reports.all(report => report.member >= @honest.size)
+  expect @in_flight.all(packet => packet.from >= @honest.size)
 }
 
 table Shape | size: Size | faults: Size {
@@ -144,14 +186,33 @@ test "honest members end with the same deliveries, and blame only liars" (
 ) {
   var world = World.new(Group.new(shape.size, shape.faults, window), shape.faults, has_queues, seed)
   world.run()
+  world.expect_all_delivered()
+}
 
-  expect world.all_agree()
-  for sender in 0..world.honest.size {
-    expect world.values(0, sender) == List.filled_by(broadcasts_each, n => honest_value(sender, n))
-  }
+test "they do so with the default window too" {
+  shape = each(Shape.all)
+  group = Group.new(shape.size, shape.faults)
+  var world = World.new(group, shape.faults, has_queues: each(false, true), seed: 1)
+  world.broadcasts_each = 70
+  world.run()
+  world.expect_all_delivered()
+}
 
-  expect world.reports.all(report => report.member >= world.honest.size)
-  expect world.in_flight.all(packet => packet.from >= world.honest.size)
+// The others deliver more than two windows, so they've forgotten the first before member 0 hears of
+// it.
+test "a member that's far behind catches up, with the default window" {
+  shape = each(Shape.four, Shape.five, Shape.seven)
+  group = Group.new(shape.size, shape.faults)
+  var world = World.new(group, shape.faults, has_queues: each(false, true), seed: 1)
+  world.broadcasts_each = 140
+
+  world.leave_member_0_behind()
+  expect world.honest[0].delivered == List.filled(group.size, 0)
+  expect world.honest[1].delivered == [0] + List.filled(group.size - 1, 140)
+
+  while world.pass_packets(:calm) { world.start_broadcasts() }
+  expect world.honest[0].delivered == List.filled(group.size, 140)
+  world.expect_all_delivered()
 }
 
 // Ten runs of a group of four, which states one fault.
@@ -163,7 +224,7 @@ fn runs_with(liars: Int) -> List<World> {
   })
 }
 
-// These two show that the liars are strong enough for the test above to mean something.
+// These two show that the liars are strong enough for the tests above to mean something.
 test "a liar gets some broadcasts delivered, and gets caught" {
   worlds = runs_with(liars: 1)
   expect worlds.all(world => not world.values(0, sender: 3).is_empty())
