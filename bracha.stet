@@ -134,6 +134,23 @@ pub fn Member.receive(edit self, from: Int, message: Message<T>) -> Output<T>
     result.misbehavior == [Misbehavior { member: from, message, offense: :contradiction(earlier) }]
   }
 
+  // So is a message about a broadcast that can't exist, and a proposal in another member's name.
+  spec id = message.id
+  spec is_made_up = not (0 <= id.sender < (old @group).size)
+    or id.sequence < 0
+    or (id.sender == old @me and id.sequence >= old @next_sequence)
+  spec is_forged = message.round == :propose and from != id.sender
+
+  claim if @group.has(from) and from != @me and (is_made_up or is_forged) {
+    offense: Offense<T> = if is_made_up { :no_such_broadcast } else { :impersonation }
+    succeeds and result.misbehavior == [Misbehavior { member: from, message, offense }]
+  }
+
+  // An equivocation is reported by the call that makes it certain, and by no later one.
+  claim if succeeds {
+    exposes(result.misbehavior, id) == (@can_expose(id) and not (old self).can_expose(id))
+  }
+
   // A member's message is only ever refused for lack of room.
   claim if fails {
     not @group.has(from)
@@ -196,6 +213,8 @@ fn Member.record(edit self, from: Int, message: Message<T>) -> Output<T> {
   claim @has_handled(from, message, result, old self) and @holds(from, message)
   claim @next_sequence == old @next_sequence
   claim every report in result.misbehavior { @has_seen_equivocation(report) }
+  claim exposes(result.misbehavior, message.id)
+    == (@can_expose(message.id) and not (old self).can_expose(message.id))
   claim if from == @me {
     result.messages.has(message)
   } else {

@@ -123,5 +123,10 @@ pub fn Instance.rival_proposal(self) -> read T? {
       and @support(:echo, rival) > @group.faults
   }
 
+  // It finds one as soon as there are more echoes of it than liars could have made.
+  claim if result is none and @statement(@sender, :propose) is some(told) {
+    every rival: T { rival == told or @support(:echo, rival) <= @group.faults }
+  }
+
   @echoes.rival_of(try @proposal, @group.join_quorum())
 }

@@ -39,6 +39,9 @@ pub fn Tally.support(self, value: T) -> Size {
 // A value other than this one that has at least `quorum` supporters.
 pub fn Tally.rival_of(self, value: T, quorum: Size) -> read T? {
   claim if result is some(rival) { rival != value and @support(rival) >= quorum }
+  claim if result is none and quorum > 0 {
+    every other: T { other == value or @support(other) < quorum }
+  }
 
   (try @candidates.first_where(
     candidate => candidate.supporters >= quorum and candidate.value != value

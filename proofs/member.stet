@@ -134,6 +134,26 @@ internal spec fn Member.has_seen_equivocation(self, report: Misbehavior<T>) -> B
     and @support(Message { id: told.id, round: :echo, value: rival }) > @group.faults
 }
 
+// Whether it has that much on record against a broadcast's sender.
+spec fn Member.can_expose(self, id: BroadcastId) -> Bool {
+  claim result == (@instances.get(id) is some(instance) and instance.rival_proposal() is not none)
+
+  prove if @instances.get(id) is some(instance) and instance.rival_proposal() is some(rival) {
+    @support(Message { id, round: :echo, value: rival }) > @group.faults
+  }
+
+  @statement(id.sender, id, :propose) is some(told) and any rival: T {
+    rival != told and @support(Message { id, round: :echo, value: rival }) > @group.faults
+  }
+}
+
+// Whether these reports accuse a broadcast's sender of equivocating in it.
+spec fn exposes<T: Key + Copy + Owned>(reports: [Misbehavior<T>], id: BroadcastId) -> Bool {
+  any report in reports {
+    report.member == id.sender and report.message.id == id and report.offense is :equivocation(_)
+  }
+}
+
 // A member only holds messages that could be honest, and has a reason for each of its own.
 internal proof fn Member.has_reason(self, from: Int, message: Message<T>) {
   require @holds(from, message)
