@@ -70,15 +70,20 @@ pub fn Member.new(group: Group, me: Int) -> Member<T> fails NotAMember {
     result.next_sequence == 0 and every count in result.delivered { count == 0 }
   }
 
+  claim if succeeds { result.is_caught_up() }
+
   if not group.has(me) { fail NotAMember { member: me } }
   Member { group, me, next_sequence: 0, delivered: List.filled(group.size, 0), instances: Map() }
 }
 
 // Starts this member's next broadcast.
 pub fn Member.broadcast(edit self, value: T) -> Output<T> fails TooEarly {
+  claim terminates
   claim fails == (old @next_sequence - old @delivered[@me] >= @group.window)
   claim if fails { identical(self, old self) }
+  claim if succeeds { @next_sequence == old @next_sequence + 1 }
   claim if succeeds { @has_delivered(result.deliveries, @me, old self) }
+  claim if succeeds { @has_kept_up(result, old self) }
   claim if succeeds {
     every report in result.misbehavior { @has_seen_equivocation(report) }
   }
@@ -106,7 +111,10 @@ pub fn Member.broadcast(edit self, value: T) -> Output<T> fails TooEarly {
 // may stall. Messages about other senders' broadcasts mustn't wait behind it.
 pub fn Member.receive(edit self, from: Int, message: Message<T>) -> Output<T>
     fails NotAMember | TooEarly {
+  claim terminates
   claim if fails { identical(self, old self) }
+  claim @next_sequence == old @next_sequence
+  claim if succeeds { @has_kept_up(result, old self) }
   claim if succeeds {
     @has_delivered(result.deliveries, message.id.sender, old self)
   }
@@ -124,6 +132,15 @@ pub fn Member.receive(edit self, from: Int, message: Message<T>) -> Output<T>
       and @may_exist(message.id)
       and not (old self).has_forgotten(message.id) {
     @holds(from, message) or (old self).statement(from, message.id, message.round) is not none
+  }
+
+  // No message is dropped. It's on record, or its author is reported, or its broadcast was
+  // delivered more than a window ago.
+  claim if succeeds and from != @me {
+    @holds(from, message)
+      or (any report in result.misbehavior { @has_seen_offense(from, message, report) })
+      or (@group.has(message.id.sender)
+        and message.id.sequence < @delivered[message.id.sender] - @group.window)
   }
 
   // A contradiction of anything on record is always reported.
@@ -211,7 +228,7 @@ fn Member.record(edit self, from: Int, message: Message<T>) -> Output<T> {
   proved require if message.round == :propose { from == message.id.sender } else { from != @me }
   claim @has_delivered(result.deliveries, message.id.sender, old self)
   claim @has_handled(from, message, result, old self) and @holds(from, message)
-  claim @next_sequence == old @next_sequence
+  claim @next_sequence == old @next_sequence and @has_kept_up(result, old self)
   claim every report in result.misbehavior { @has_seen_equivocation(report) }
   claim exposes(result.misbehavior, message.id)
     == (@can_expose(message.id) and not (old self).can_expose(message.id))
@@ -264,6 +281,7 @@ fn Member.deliver(edit self, sender: Int) -> List<Delivery<T>> {
   claim @has_delivered(result, sender, old self) and @has_only_forgotten(old self)
   claim @delivered[sender] <= old @delivered[sender] + @group.window
   claim every delivery in result { @has_accepted(delivery) }
+  claim not @can_deliver(sender)
 
   var deliveries = List<Delivery<T>>()
   loop {

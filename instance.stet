@@ -21,6 +21,13 @@ pub type Instance<T: Key + Copy + Owned> {
   claim if @readies.vote_of(@me) is some(value) {
     @echoes.support(value) >= @group.echo_quorum() or @readies.support(value) > @group.join_quorum()
   }
+  // It's ready as soon as any value has that support.
+  claim if @readies.vote_of(@me) is none {
+    every value: T {
+      @echoes.support(value) < @group.echo_quorum()
+        and @readies.support(value) < @group.join_quorum()
+    }
+  }
 
 pub fn Instance.new(group: Group, me: Int, sender: Int) -> Instance<T> {
   require group.has(me) and group.has(sender)
@@ -129,4 +136,14 @@ pub fn Instance.rival_proposal(self) -> read T? {
   }
 
   @echoes.rival_of(try @proposal, @group.join_quorum())
+}
+
+pub proof fn Instance.is_ready_when_due(self, value: T) {
+  claim if @statement(@me, :ready) is none {
+    @support(:echo, value) < @group.size - @group.faults
+      and @support(:ready, value) <= @group.faults
+  }
+
+  prove @support(:echo, value) == @echoes.support(value)
+  prove @support(:ready, value) == @readies.support(value)
 }

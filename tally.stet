@@ -56,7 +56,9 @@ pub fn Tally.add(edit self, member: Int, value: T) {
     other == member or @vote_of(other) == (old self).vote_of(other)
   }
 
-  claim every other: T { @support(other) >= (old self).support(other) }
+  claim every other: T {
+    @support(other) == (old self).support(other) + Int(other == value)
+  }
 
   choice = @candidates.find_where(candidate => candidate.value == value) else @candidates.size
   if choice == @candidates.size { @candidates.push(Candidate { value, supporters: 0 }) }

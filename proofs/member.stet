@@ -27,6 +27,8 @@ internal spec fn Member.holds(self, from: Int, message: Message<T>) -> Bool {
   @statement(from, message.id, message.round) == message.value
 }
 
+internal spec fn Member.ready_value(self, id: BroadcastId) -> T? { @statement(@me, id, :ready) }
+
 internal spec fn Member.holds_nothing(self) -> Bool { @instances.size == 0 }
 
 // How many members it has a message on record from.
@@ -104,6 +106,35 @@ internal spec fn Member.has_handled(
     and delivers_when_ready
 }
 
+// Whether it has delivered all that it can: no sender's next broadcast has the readies that it
+// needs.
+internal spec fn Member.is_caught_up(self) -> Bool {
+  every sender in 0..@group.size { not @can_deliver(sender) }
+}
+
+spec fn Member.can_deliver(self, sender: Int) -> Bool {
+  @group.has(sender)
+    and @instances.get(BroadcastId { sender, sequence: @delivered[sender] }) is some(instance)
+    and instance.accepted() is not none
+}
+
+// What a call mustn't leave undone. The proof that broadcasts get through knows this about it too.
+internal spec fn Member.has_kept_up(self, output: Output<T>, before: Member<T>) -> Bool {
+  // It keeps all that it has heard, until it forgets the whole broadcast.
+  loses_nothing = every speaker: Int {
+    every said: Message<T> {
+      if before.holds(speaker, said) { @holds(speaker, said) or @has_forgotten(said.id) }
+    }
+  }
+
+  // It only delivers what enough members are ready with for all the others to follow.
+  delivers_on_quorum = every delivery in output.deliveries {
+    @support(Message { id: delivery.id, round: :ready, value: delivery.value }) > 2 * @group.faults
+  }
+
+  loses_nothing and delivers_on_quorum and (@is_caught_up() or not before.is_caught_up())
+}
+
 // Whether a message is itself the offense that a report says it is.
 internal spec fn Member.has_seen_offense(
   self,
@@ -168,4 +199,25 @@ internal proof fn Member.has_reason(self, from: Int, message: Message<T>) {
     @support(Message { ..message, round: :echo }) >= @group.echo_quorum()
       or @support(message) > @group.join_quorum()
   }
+}
+
+// A member has taken each step that what it holds allows.
+internal proof fn Member.has_acted(self, message: Message<T>) {
+  require @group.has(message.id.sender)
+
+  spec (echo, ready) = (Message { ..message, round: :echo }, Message { ..message, round: :ready })
+
+  claim if @holds(message.id.sender, Message { ..message, round: :propose }) { @holds(@me, echo) }
+  claim if @support(echo) >= @group.size - @group.faults or @support(ready) > @group.faults {
+    @ready_value(message.id) is some(value) and @holds(@me, Message { ..ready, value })
+  }
+
+  claim if @is_caught_up()
+      and @holds(@me, ready)
+      and @support(ready) >= @group.size - @group.faults {
+    message.id.sequence != @delivered[message.id.sender]
+  }
+
+  prove if not @instances.has(message.id) { @support(echo) == 0 and @support(ready) == 0 }
+  if @instances.get(message.id) is some(instance) { instance.is_ready_when_due(message.value) }
 }
