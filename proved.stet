@@ -9,6 +9,9 @@ import ./bracha { BroadcastId, Delivery, Group, Member, Message, Misbehavior, Ou
 
 data Packet { from: Int, message: Message<Int> }
 
+// A member, and something that it delivered.
+data Receipt { member: Int, delivery: Delivery<Int> }
+
 // All that the honest members have done.
 data History {
   group: Group,
@@ -16,21 +19,21 @@ data History {
   // What their users asked them to broadcast.
   requests: List<Delivery<Int>> = [],
   sent: List<Packet> = [],
-  deliveries: List<Delivery<Int>> = [],
+  receipts: List<Receipt> = [],
   reports: List<Misbehavior<Int>> = [],
 }
 
 // The liars' places in `members` are never used.
 pub type Network { members: List<Member<Int>>, history: History }
   // No two honest members deliver different values for one broadcast.
-  claim every first in @history.deliveries {
-    every second in @history.deliveries {
-      if first.id == second.id { first.value == second.value }
+  claim every first in @history.receipts {
+    every second in @history.receipts {
+      if first.delivery.id == second.delivery.id { first.delivery.value == second.delivery.value }
     }
   }
   // What's delivered in an honest member's name is what that member broadcast.
-  claim every delivery in @history.deliveries {
-    @history.liars.has(delivery.id.sender) or @history.requests.has(delivery)
+  claim every receipt in @history.receipts {
+    @history.liars.has(receipt.delivery.id.sender) or @history.requests.has(receipt.delivery)
   }
   // No honest member is reported for misbehavior.
   claim every report in @history.reports { @history.liars.has(report.member) }
@@ -111,6 +114,6 @@ fn History.add(edit self, me: Int, output: Output<Int>) {
   claim @requests == old @requests and @extends(old self, me, output)
 
   @sent += output.messages.map(message => Packet { from: me, message })
-  @deliveries += output.deliveries
+  @receipts += output.deliveries.map(delivery => Receipt { member: me, delivery })
   @reports += output.misbehavior
 }

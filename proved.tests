@@ -9,5 +9,7 @@ test "the network that's proved about delivers a broadcast to each honest member
     passed += 1
   }
 
-  expect network.history.deliveries.map(delivery => delivery.value) == [42, 42, 42]
+  receipts = network.history.receipts
+  expect receipts.map(receipt => (receipt.member, receipt.delivery.value)).sorted()
+    == [(0, 42), (1, 42), (2, 42)]
 }

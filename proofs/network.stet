@@ -49,7 +49,7 @@ spec fn History.is_sound(self) -> Bool {
   @has_few_liars()
     and @is_consistent()
     and (every packet in @sent { @justifies(packet) })
-    and every delivery in @deliveries { @has_quorum(delivery.id, delivery.value) }
+    and every receipt in @receipts { @has_quorum(receipt.delivery.id, receipt.delivery.value) }
 }
 
 // An honest member holds only what could have arrived, and remembers what it sent.
@@ -76,10 +76,16 @@ spec fn History.extends(self, before: History, me: Int, output: Output<Int>) -> 
       == (before.sent.has(packet) or (packet.from == me and output.messages.has(packet.message)))
   }
 
+  receipts_are_added = every receipt: Receipt {
+    @receipts.has(receipt)
+      == (before.receipts.has(receipt)
+        or (receipt.member == me and output.deliveries.has(receipt.delivery)))
+  }
+
   @group == before.group
     and identical(@liars, before.liars)
     and sent_is_added
-    and @deliveries == before.deliveries + output.deliveries
+    and receipts_are_added
 }
 
 // Among more members than can be faulty, one is honest.
@@ -121,18 +127,18 @@ proof fn overlap_size(members: [Int], f: fn(Int) -> Bool, g: fn(Int) -> Bool) {
 
 proof fn deliveries_are_safe(history: History) {
   require history.is_sound()
-  claim every first in history.deliveries {
-    every second in history.deliveries {
-      if first.id == second.id { first.value == second.value }
+  claim every first in history.receipts {
+    every second in history.receipts {
+      if first.delivery.id == second.delivery.id { first.delivery.value == second.delivery.value }
     }
   } by {
-    quorums_agree(history, first.id, first.value, second.value)
+    quorums_agree(history, first.delivery.id, first.delivery.value, second.delivery.value)
   }
 
-  claim every delivery in history.deliveries {
-    history.liars.has(delivery.id.sender) or history.requests.has(delivery)
+  claim every receipt in history.receipts {
+    history.liars.has(receipt.delivery.id.sender) or history.requests.has(receipt.delivery)
   } by {
-    quorum_was_proposed(history, delivery.id, delivery.value)
+    quorum_was_proposed(history, receipt.delivery.id, receipt.delivery.value)
   }
 }
 
