@@ -3,11 +3,14 @@
 // It runs real Members in a network that an adversary controls. Any run of a group is some series
 // of calls of Network's methods, so Network's claims hold for every group, schedule and lie.
 
-part proofs/network
+part proofs/network, proofs/progress
 
-import ./bracha { BroadcastId, Delivery, Group, Member, Message, Misbehavior, Output }
+import ./bracha { BroadcastId, Delivery, Group, Member, Message, Misbehavior, Output, Round }
 
 data Packet { from: Int, message: Message<Int> }
+
+// A packet that a member has taken, and so needn't be offered again.
+data Arrival { to: Int, packet: Packet }
 
 // A member, and something that it delivered.
 data Receipt { member: Int, delivery: Delivery<Int> }
@@ -19,6 +22,7 @@ data History {
   // What their users asked them to broadcast.
   requests: List<Delivery<Int>> = [],
   sent: List<Packet> = [],
+  taken: List<Arrival> = [],
   receipts: List<Receipt> = [],
   reports: List<Misbehavior<Int>> = [],
 }
@@ -42,6 +46,8 @@ pub type Network { members: List<Member<Int>>, history: History }
   claim every me, member in @members {
     member.me == me and (@history.liars.has(me) or @history.explains(member))
   }
+  claim @history.is_followed_up()
+  claim every me, member in @members { @history.liars.has(me) or @history.tracks(member) }
 
 pub fn Network.new(group: Group, liars: Set<Int>) -> Network {
   proved require range_list(0, group.size).count(member => liars.has(member)) <= group.faults
@@ -52,6 +58,8 @@ pub fn Network.new(group: Group, liars: Set<Int>) -> Network {
     invariant every at, member in members {
       member.me == at and member.group == group and member.holds_nothing()
     }
+
+    invariant every member in members { History { group, liars }.tracks(member) }
 
     members.push(Member.new(group, me) catch _ { never })
   }
@@ -80,6 +88,24 @@ pub fn Network.broadcast(edit self, me: Int, value: Int) {
   prove every report in output.misbehavior { @history.liars.has(report.member) } by {
     equivocator_is_a_liar(@history, @members[me], report)
   }
+
+  spec packet = Packet { from: me, message: Message { id, round: :propose, value } }
+  proof step_is_followed_up(
+    old @history,
+    @history,
+    (old @members)[me],
+    @members[me],
+    packet,
+    output,
+  )
+  proof step_keeps_receipts(old @history, @history, (old @members)[me], @members[me], me, output)
+  prove @history.is_held_by(@members[me])
+  prove @history.has_requests_of(@members[me])
+  prove every other, member in @members {
+    if other != me and not @history.liars.has(other) { @history.tracks(member) }
+  } by {
+    others_are_tracked(old @history, @history, me, member, output)
+  }
 }
 
 // A liar may send anything to anyone. An honest member's message may arrive at any time after it
@@ -89,6 +115,7 @@ pub fn Network.receive(edit self, me: Int, from: Int, message: Message<Int>) {
   require @history.liars.has(from) or @history.sent.has(Packet { from, message })
 
   output = @members[me].receive(from, message) catch _ { return }
+  @history.taken.push(Arrival { to: me, packet: Packet { from, message } })
   @history.add(me, output)
 
   proof step_is_sound(
@@ -107,11 +134,36 @@ pub fn Network.receive(edit self, me: Int, from: Int, message: Message<Int>) {
       offender_is_a_liar(@history, @members[me], Packet { from, message }, report)
     }
   }
+
+  spec packet = Packet { from, message }
+  proof step_is_followed_up(
+    old @history,
+    @history,
+    (old @members)[me],
+    @members[me],
+    packet,
+    output,
+  )
+  proof step_keeps_receipts(
+    old @history,
+    @history,
+    (old @members)[me],
+    @members[me],
+    message.id.sender,
+    output,
+  )
+  prove @history.is_held_by(@members[me])
+  prove @history.has_requests_of(@members[me])
+  prove every other, member in @members {
+    if other != me and not @history.liars.has(other) { @history.tracks(member) }
+  } by {
+    others_are_tracked(old @history, @history, me, member, output)
+  }
 }
 
 fn History.add(edit self, me: Int, output: Output<Int>) {
   claim @reports == old @reports + output.misbehavior
-  claim @requests == old @requests and @extends(old self, me, output)
+  claim @requests == old @requests and @taken == old @taken and @extends(old self, me, output)
 
   @sent += output.messages.map(message => Packet { from: me, message })
   @receipts += output.deliveries.map(delivery => Receipt { member: me, delivery })

@@ -4,7 +4,7 @@ part of bracha
 
 // Whether these deliveries are a sender's next broadcasts, in order, with none left out or
 // repeated, and are all that has been delivered since `before`.
-spec fn Member.has_delivered(
+internal spec fn Member.has_delivered(
   self,
   deliveries: [Delivery<T>],
   sender: Int,
