@@ -3,7 +3,7 @@
 // It runs real Members in a network that an adversary controls. Any run of a group is some series
 // of calls of Network's methods, so Network's claims hold for every group, schedule and lie.
 
-part proofs/network, proofs/progress
+part proofs/network, proofs/progress, proofs/delivery
 
 import ./bracha { BroadcastId, Delivery, Group, Member, Message, Misbehavior, Output, Round }
 
@@ -48,6 +48,42 @@ pub type Network { members: List<Member<Int>>, history: History }
   }
   claim @history.is_followed_up()
   claim every me, member in @members { @history.liars.has(me) or @history.tracks(member) }
+
+// Every honest member gets an honest member's broadcast, and any that another honest member got,
+// once the channels have done their part. The liars needn't help, and needn't stop.
+pub proof fn Network.broadcast_gets_through(self, delivery: Delivery<Int>, me: Int) {
+  require @history.is_vouched_for(delivery) and @has_passed_on(delivery.id)
+  require @history.is_honest(me)
+  claim @history.receipts.has(Receipt { member: me, delivery })
+
+  @is_owed_for(delivery)
+  @all_get_through(delivery.id)
+  @has_same_value(me, delivery)
+}
+
+spec fn History.is_vouched_for(self, delivery: Delivery<Int>) -> Bool {
+  @requests.has(delivery) or any receipt in @receipts { receipt.delivery == delivery }
+}
+
+// The channels' part. Each honest message about this broadcast, or an earlier one of its sender's,
+// has been taken by each honest member that has room for it.
+spec fn Network.has_passed_on(self, id: BroadcastId) -> Bool {
+  every packet in @history.sent {
+    if packet.message.id.sender == id.sender and packet.message.id.sequence <= id.sequence {
+      every to in 0..@members.size {
+        if to != packet.from and not @history.liars.has(to) {
+          @history.taken.has(Arrival { to, packet }) or @is_too_early(to, packet.message.id)
+        }
+      }
+    }
+  }
+}
+
+spec fn Network.is_too_early(self, to: Int, id: BroadcastId) -> Bool {
+  @members.get(to) is some(member)
+    and member.delivered.get(id.sender) is some(count)
+    and id.sequence >= count + @history.group.window
+}
 
 pub fn Network.new(group: Group, liars: Set<Int>) -> Network {
   proved require range_list(0, group.size).count(member => liars.has(member)) <= group.faults
@@ -113,6 +149,12 @@ pub fn Network.broadcast(edit self, me: Int, value: Int) {
 pub fn Network.receive(edit self, me: Int, from: Int, message: Message<Int>) {
   require 0 <= me < @members.size and not @history.liars.has(me)
   require @history.liars.has(from) or @history.sent.has(Packet { from, message })
+
+  // So a channel can always do its part, just by offering each message.
+  claim if @history.is_honest(from) {
+    @history.taken.has(Arrival { to: me, packet: Packet { from, message } })
+      or @is_too_early(me, message.id)
+  }
 
   output = @members[me].receive(from, message) catch _ { return }
   @history.taken.push(Arrival { to: me, packet: Packet { from, message } })
