@@ -46,7 +46,7 @@ pub type Network { members: List<Member<Int>>, history: History }
   claim every me, member in @members {
     member.me == me and (@history.liars.has(me) or @history.explains(member))
   }
-  claim @history.is_followed_up()
+  claim @history.is_followed_up() and @history.has_readies_in_time()
   claim every me, member in @members { @history.liars.has(me) or @history.tracks(member) }
 
 // Every honest member gets an honest member's broadcast, and any that another honest member got,
@@ -66,17 +66,29 @@ spec fn History.is_vouched_for(self, delivery: Delivery<Int>) -> Bool {
 }
 
 // The channels' part. Each honest message about this broadcast, or an earlier one of its sender's,
-// has been taken by each honest member that has room for it.
+// has been taken by each honest member, unless it's held up by that member's window.
 spec fn Network.has_passed_on(self, id: BroadcastId) -> Bool {
-  every packet in @history.sent {
+  every at, packet in @history.sent {
     if packet.message.id.sender == id.sender and packet.message.id.sequence <= id.sequence {
       every to in 0..@members.size {
         if to != packet.from and not @history.liars.has(to) {
-          @history.taken.has(Arrival { to, packet }) or @is_too_early(to, packet.message.id)
+          @history.taken.has(Arrival { to, packet }) or @is_held_up(to, at)
         }
       }
     }
   }
+}
+
+// Whether a packet is too early for a member, or was sent after one that is, in the same stream.
+spec fn Network.is_held_up(self, to: Int, at: Int) -> Bool {
+  @history.sent.get(at) is some(packet) and any earlier, first in @history.sent {
+    earlier <= at and share_stream(first, packet) and @is_too_early(to, first.message.id)
+  }
+}
+
+// A channel may keep a stream for each peer and each broadcast's sender.
+spec fn share_stream(first: Packet, second: Packet) -> Bool {
+  first.from == second.from and first.message.id.sender == second.message.id.sender
 }
 
 spec fn Network.is_too_early(self, to: Int, id: BroadcastId) -> Bool {
@@ -135,6 +147,7 @@ pub fn Network.broadcast(edit self, me: Int, value: Int) {
     output,
   )
   proof step_keeps_receipts(old @history, @history, (old @members)[me], @members[me], me, output)
+  proof step_is_in_time(old @history, @history, (old @members)[me], @members[me], packet, output)
   prove @history.is_held_by(@members[me])
   prove @history.has_requests_of(@members[me])
   prove every other, member in @members {
@@ -194,6 +207,7 @@ pub fn Network.receive(edit self, me: Int, from: Int, message: Message<Int>) {
     message.id.sender,
     output,
   )
+  proof step_is_in_time(old @history, @history, (old @members)[me], @members[me], packet, output)
   prove @history.is_held_by(@members[me])
   prove @history.has_requests_of(@members[me])
   prove every other, member in @members {
@@ -204,6 +218,7 @@ pub fn Network.receive(edit self, me: Int, from: Int, message: Message<Int>) {
 }
 
 fn History.add(edit self, me: Int, output: Output<Int>) {
+  claim @sent == old @sent + output.messages.map(message => Packet { from: me, message })
   claim @reports == old @reports + output.misbehavior
   claim @requests == old @requests and @taken == old @taken and @extends(old self, me, output)
 

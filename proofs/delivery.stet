@@ -24,6 +24,16 @@ spec fn Network.is_waiting_for(self, me: Int, id: BroadcastId) -> Bool {
     and @members[me].delivered[id.sender] == id.sequence
 }
 
+spec fn Network.all_are_waiting_for(self, id: BroadcastId) -> Bool {
+  every me in 0..@members.size { @history.liars.has(me) or @is_waiting_for(me, id) }
+}
+
+// A ready is ahead of anything that's too early in its stream, and while no member has delivered a
+// broadcast, none has sent anything that's too early.
+spec fn Network.cannot_be_held_up(self, message: Message<Int>) -> Bool {
+  message.round == :ready or @all_are_waiting_for(message.id)
+}
+
 spec fn History.all_have_sent(self, message: Message<Int>) -> Bool {
   every from in 0..@group.size { @liars.has(from) or @sent.has(Packet { from, message }) }
 }
@@ -39,13 +49,27 @@ spec fn Network.is_owed(self, id: BroadcastId) -> Bool {
 
 proof fn Network.has_heard(self, me: Int, packet: Packet) {
   require @is_waiting_for(me, packet.message.id) and @has_passed_on(packet.message.id)
-  require @history.sent.has(packet)
+  require @history.sent.has(packet) and @cannot_be_held_up(packet.message)
   claim @members[me].holds(packet.from, packet.message)
+
+  if @history.sent.find(packet) is some(at) {
+    if packet.message.round != :ready {
+      prove @is_waiting_for(packet.from, packet.message.id)
+      prove every first in @history.sent {
+        if share_stream(first, packet) { not @is_too_early(me, first.message.id) }
+      } by {
+        was_in_window(@history, @members[packet.from], first)
+      }
+    }
+
+    prove not @is_held_up(me, at)
+  }
 }
 
 // Of the members that could have sent a message, only the liars may have kept it back.
 proof fn Network.hears_backers(self, me: Int, message: Message<Int>) {
   require @is_waiting_for(me, message.id) and @has_passed_on(message.id)
+  require @cannot_be_held_up(message)
   claim @members[me].support(message) >= @history.backers(message) - @history.group.faults
   claim if @history.all_have_sent(message) {
     @members[me].support(message) >= @history.group.size - @history.group.faults
@@ -112,7 +136,7 @@ proof fn Network.all_follow(self, receipt: Receipt) {
 
 proof fn Network.all_answer(self, request: Delivery<Int>) {
   require @history.requests.has(request) and @has_passed_on(request.id)
-  require every me in 0..@members.size { @history.liars.has(me) or @is_waiting_for(me, request.id) }
+  require @all_are_waiting_for(request.id)
   claim @history.all_have_sent(message_of(request, :ready))
 
   spec (echo, ready) = (message_of(request, :echo), message_of(request, :ready))
@@ -155,7 +179,7 @@ proof fn Network.next_gets_through(self, id: BroadcastId) {
     @all_deliver(message_of(receipt.delivery, :ready))
   } else {
     prove every me in 0..@members.size { not @history.has_receipt(me, id) }
-    prove every me in 0..@members.size { @history.liars.has(me) or @is_waiting_for(me, id) }
+    prove @all_are_waiting_for(id)
     prove @history.has_request(id)
     if @history.requests.first_where(request => request.id == id) is some(request) {
       @all_answer(request)

@@ -189,6 +189,7 @@ spec fn exposes<T: Key + Copy + Owned>(reports: [Misbehavior<T>], id: BroadcastI
 internal proof fn Member.has_reason(self, from: Int, message: Message<T>) {
   require @holds(from, message)
   claim @group.has(from) and @group.has(message.id.sender) and message.id.sequence >= 0
+  claim message.id.sequence < @delivered[message.id.sender] + @group.window
   claim if message.id.sender == @me { message.id.sequence < @next_sequence }
   claim if message.round == :propose { from == message.id.sender }
   claim if from == @me and message.round == :echo {

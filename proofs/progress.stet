@@ -25,6 +25,18 @@ spec fn History.is_followed_up(self) -> Bool {
   was_proposed and was_confirmed and every packet in @sent { @is_honest(packet.from) }
 }
 
+// A member says that it's ready with a broadcast before it says anything about one that's a whole
+// window later. So in one stream, a ready never waits behind a message that's waiting for it.
+spec fn History.has_readies_in_time(self) -> Bool {
+  every at, packet in @sent {
+    every earlier, first in @sent {
+      if earlier <= at and share_stream(first, packet) and packet.message.round == :ready {
+        first.message.id.sequence < packet.message.id.sequence + @group.window
+      }
+    }
+  }
+}
+
 // An honest member has acted on all that it has taken, and its counts agree with the history.
 spec fn History.tracks(self, member: Member<Int>) -> Bool {
   member.is_caught_up()
@@ -116,6 +128,49 @@ proof fn step_keeps_receipts(
     if receipt.member == member.me { is_delivered_by(member, receipt.delivery.id) }
   } by {
     if before.receipts.has(receipt) { prove before.has_receipt(member.me, receipt.delivery.id) }
+  }
+}
+
+proof fn was_in_window(history: History, member: Member<Int>, packet: Packet) {
+  require history.explains(member) and history.sent.has(packet) and packet.from == member.me
+
+  spec id = packet.message.id
+
+  claim member.group.has(id.sender)
+    and id.sequence < member.delivered[id.sender] + member.group.window
+
+  if member.holds(member.me, packet.message) { member.has_reason(member.me, packet.message) }
+}
+
+proof fn step_is_in_time(
+  before: History,
+  after: History,
+  was: Member<Int>,
+  member: Member<Int>,
+  packet: Packet,
+  output: Output<Int>,
+) {
+  require before.has_readies_in_time() and before.is_followed_up()
+  require before.explains(was) and before.has_receipts_of(was)
+  require member.has_handled(packet.from, packet.message, output, was)
+  require after.group == before.group
+  require after.sent
+    == before.sent + output.messages.map(message => Packet { from: member.me, message })
+  claim after.has_readies_in_time()
+
+  spec id = packet.message.id
+  if output.messages.first_where(message => message.round == :ready) is some(ready) {
+    // It hadn't delivered this broadcast, or it would have been ready already.
+    member.has_reason(member.me, ready)
+    prove not before.has_receipt(was.me, id)
+    prove id.sequence >= was.delivered[id.sender]
+    prove every first in before.sent {
+      if first.from == was.me and first.message.id.sender == id.sender {
+        first.message.id.sequence < id.sequence + before.group.window
+      }
+    } by {
+      was_in_window(before, was, first)
+    }
   }
 }
 
