@@ -168,6 +168,9 @@ pub fn Member.receive(edit self, from: Int, message: Message<T>) -> Output<T>
     exposes(result.misbehavior, id) == (@can_expose(id) and not (old self).can_expose(id))
   }
 
+  // A stranger is refused, and a channel is never told that a member is one.
+  claim (fails NotAMember) == (not @group.has(from))
+
   // A member's message is only ever refused for lack of room.
   claim if fails {
     not @group.has(from)
