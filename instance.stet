@@ -138,6 +138,8 @@ pub fn Instance.rival_proposal(self) -> read T? {
   @echoes.rival_of(try @proposal, @group.join_quorum())
 }
 
+// A member is ready by the time that all but `faults` have echoed a value, or more than `faults`
+// are ready with it.
 pub proof fn Instance.is_ready_when_due(self, value: T) {
   claim if @statement(@me, :ready) is none {
     @support(:echo, value) < @group.size - @group.faults

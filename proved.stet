@@ -107,8 +107,6 @@ pub fn Network.new(group: Group, liars: Set<Int>) -> Network {
       member.me == at and member.group == group and member.holds_nothing()
     }
 
-    invariant every member in members { History { group, liars }.tracks(member) }
-
     members.push(Member.new(group, me) catch _ { never })
   }
 
@@ -124,36 +122,22 @@ pub fn Network.broadcast(edit self, me: Int, value: Int) {
   @history.requests.push(Delivery { id, value })
   @history.add(me, output)
 
-  proof step_is_sound(
-    old @history,
-    @history,
-    (old @members)[me],
-    @members[me],
-    Packet { from: me, message: Message { id, round: :propose, value } },
-    output,
-  )
+  spec packet = Packet { from: me, message: Message { id, round: :propose, value } }
+  spec (was, member) = ((old @members)[me], @members[me])
+  proof step_is_sound(old @history, @history, was, member, packet, output)
   proof deliveries_are_safe(@history)
   prove every report in output.misbehavior { @history.liars.has(report.member) } by {
-    equivocator_is_a_liar(@history, @members[me], report)
+    equivocator_is_a_liar(@history, member, report)
   }
 
-  spec packet = Packet { from: me, message: Message { id, round: :propose, value } }
-  proof step_is_followed_up(
-    old @history,
-    @history,
-    (old @members)[me],
-    @members[me],
-    packet,
-    output,
-  )
-  proof step_keeps_receipts(old @history, @history, (old @members)[me], @members[me], me, output)
-  proof step_is_in_time(old @history, @history, (old @members)[me], @members[me], packet, output)
-  prove @history.is_held_by(@members[me])
-  prove @history.has_requests_of(@members[me])
-  prove every other, member in @members {
-    if other != me and not @history.liars.has(other) { @history.tracks(member) }
+  proof step_is_followed_up(old @history, @history, was, member, packet, output)
+  proof step_keeps_receipts(old @history, @history, was, member, me, output)
+  proof step_is_in_time(old @history, @history, was, member, packet, output)
+  prove @history.is_held_by(member) and @history.has_requests_of(member)
+  prove every at, other in @members {
+    if at != me and not @history.liars.has(at) { @history.tracks(other) }
   } by {
-    others_are_tracked(old @history, @history, me, member, output)
+    others_are_tracked(old @history, @history, me, other, output)
   }
 }
 
@@ -173,47 +157,26 @@ pub fn Network.receive(edit self, me: Int, from: Int, message: Message<Int>) {
   @history.taken.push(Arrival { to: me, packet: Packet { from, message } })
   @history.add(me, output)
 
-  proof step_is_sound(
-    old @history,
-    @history,
-    (old @members)[me],
-    @members[me],
-    Packet { from, message },
-    output,
-  )
+  spec packet = Packet { from, message }
+  spec (was, member) = ((old @members)[me], @members[me])
+  proof step_is_sound(old @history, @history, was, member, packet, output)
   proof deliveries_are_safe(@history)
   prove every report in output.misbehavior { @history.liars.has(report.member) } by {
-    if @members[me].has_seen_equivocation(report) {
-      equivocator_is_a_liar(@history, @members[me], report)
+    if member.has_seen_equivocation(report) {
+      equivocator_is_a_liar(@history, member, report)
     } else {
-      offender_is_a_liar(@history, @members[me], Packet { from, message }, report)
+      offender_is_a_liar(@history, member, packet, report)
     }
   }
 
-  spec packet = Packet { from, message }
-  proof step_is_followed_up(
-    old @history,
-    @history,
-    (old @members)[me],
-    @members[me],
-    packet,
-    output,
-  )
-  proof step_keeps_receipts(
-    old @history,
-    @history,
-    (old @members)[me],
-    @members[me],
-    message.id.sender,
-    output,
-  )
-  proof step_is_in_time(old @history, @history, (old @members)[me], @members[me], packet, output)
-  prove @history.is_held_by(@members[me])
-  prove @history.has_requests_of(@members[me])
-  prove every other, member in @members {
-    if other != me and not @history.liars.has(other) { @history.tracks(member) }
+  proof step_is_followed_up(old @history, @history, was, member, packet, output)
+  proof step_keeps_receipts(old @history, @history, was, member, message.id.sender, output)
+  proof step_is_in_time(old @history, @history, was, member, packet, output)
+  prove @history.is_held_by(member) and @history.has_requests_of(member)
+  prove every at, other in @members {
+    if at != me and not @history.liars.has(at) { @history.tracks(other) }
   } by {
-    others_are_tracked(old @history, @history, me, member, output)
+    others_are_tracked(old @history, @history, me, other, output)
   }
 }
 

@@ -74,6 +74,5 @@ pub fn Tally.add(edit self, member: Int, value: T) {
       voter => @choices.get(voter) == at,
       voter => (old @choices).get(voter) == at,
     )
-    count_range(range_list(0, @group_size), voter => (old @choices).get(voter) == at)
   }
 }

@@ -57,11 +57,10 @@ proof fn Network.has_heard(self, me: Int, packet: Packet) {
       prove @is_waiting_for(packet.from, packet.message.id)
       prove every first in @history.sent {
         if share_stream(first, packet) { not @is_too_early(me, first.message.id) }
-      } by {
-        was_in_window(@history, @members[packet.from], first)
       }
     }
 
+    // So it was taken, and its member is too far behind to have forgotten it.
     prove not @is_held_up(me, at)
   }
 }
@@ -116,6 +115,7 @@ proof fn Network.joins_in(self, me: Int, delivery: Delivery<Int>) {
   }
 }
 
+// Once one honest member has delivered a value, all of them are ready with it.
 proof fn Network.all_follow(self, receipt: Receipt) {
   require @history.receipts.has(receipt)
   require @all_have_reached(receipt.delivery.id) and @has_passed_on(receipt.delivery.id)
@@ -134,6 +134,7 @@ proof fn Network.all_follow(self, receipt: Receipt) {
   }
 }
 
+// An honest proposal is echoed by all the honest members, which makes them all ready.
 proof fn Network.all_answer(self, request: Delivery<Int>) {
   require @history.requests.has(request) and @has_passed_on(request.id)
   require @all_are_waiting_for(request.id)
@@ -147,7 +148,6 @@ proof fn Network.all_answer(self, request: Delivery<Int>) {
     @members[from].has_acted(echo)
   }
 
-  prove @history.backers(echo) == @history.group.size
   prove every from in 0..@history.group.size {
     if not @history.liars.has(from) { @history.sent.has(Packet { from, message: ready }) }
   } by {
@@ -164,7 +164,6 @@ proof fn Network.all_deliver(self, ready: Message<Int>) {
   prove every me in 0..@members.size { not @is_waiting_for(me, ready.id) } by {
     if @is_waiting_for(me, ready.id) {
       @hears_backers(me, ready)
-      @has_heard(me, Packet { from: me, message: ready })
       @members[me].has_acted(ready)
     }
   }
@@ -177,14 +176,13 @@ proof fn Network.next_gets_through(self, id: BroadcastId) {
   if @history.receipts.first_where(receipt => receipt.delivery.id == id) is some(receipt) {
     @all_follow(receipt)
     @all_deliver(message_of(receipt.delivery, :ready))
-  } else {
-    prove every me in 0..@members.size { not @history.has_receipt(me, id) }
+  } else if @history.requests.first_where(request => request.id == id) is some(request) {
+    // Nobody has delivered it, so nobody has forgotten it or run ahead.
     prove @all_are_waiting_for(id)
-    prove @history.has_request(id)
-    if @history.requests.first_where(request => request.id == id) is some(request) {
-      @all_answer(request)
-      @all_deliver(message_of(request, :ready))
-    }
+    @all_answer(request)
+
+    // From here it goes as it does above.
+    @all_deliver(message_of(request, :ready))
   }
 }
 
@@ -206,10 +204,8 @@ proof fn Network.is_owed_for(self, delivery: Delivery<Int>) {
 
   if @history.receipts.first_where(receipt => receipt.delivery == delivery) is some(receipt) {
     prove @history.is_honest(receipt.member) and @history.has_receipt(receipt.member, delivery.id)
-    prove is_delivered_by(@members[receipt.member], delivery.id)
   } else {
     prove @history.is_honest(delivery.id.sender) and @history.has_request(delivery.id)
-    prove 0 <= delivery.id.sequence < @members[delivery.id.sender].next_sequence
   }
 }
 

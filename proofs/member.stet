@@ -219,6 +219,5 @@ internal proof fn Member.has_acted(self, message: Message<T>) {
     message.id.sequence != @delivered[message.id.sender]
   }
 
-  prove if not @instances.has(message.id) { @support(echo) == 0 and @support(ready) == 0 }
   if @instances.get(message.id) is some(instance) { instance.is_ready_when_due(message.value) }
 }

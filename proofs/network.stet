@@ -183,6 +183,7 @@ proof fn step_is_sound(
   prove every message in output.messages {
     after.justifies(Packet { from: member.me, message })
   } by {
+    // It holds what it sent, and so has a reason for it.
     member.has_reason(member.me, message)
   }
 }

@@ -37,7 +37,8 @@ spec fn History.has_readies_in_time(self) -> Bool {
   }
 }
 
-// An honest member has acted on all that it has taken, and its counts agree with the history.
+// An honest member holds all that it has taken, has delivered all that it can, and has counts that
+// agree with the history.
 spec fn History.tracks(self, member: Member<Int>) -> Bool {
   member.is_caught_up()
     and @is_held_by(member)
@@ -119,27 +120,8 @@ proof fn step_keeps_receipts(
     if not is_delivered_by(was, id) {
       spec delivery = output.deliveries[id.sequence - was.delivered[sender]]
       prove after.receipts.has(Receipt { member: member.me, delivery })
-    } else {
-      prove before.has_receipt(member.me, id)
     }
   }
-
-  prove every receipt in after.receipts {
-    if receipt.member == member.me { is_delivered_by(member, receipt.delivery.id) }
-  } by {
-    if before.receipts.has(receipt) { prove before.has_receipt(member.me, receipt.delivery.id) }
-  }
-}
-
-proof fn was_in_window(history: History, member: Member<Int>, packet: Packet) {
-  require history.explains(member) and history.sent.has(packet) and packet.from == member.me
-
-  spec id = packet.message.id
-
-  claim member.group.has(id.sender)
-    and id.sequence < member.delivered[id.sender] + member.group.window
-
-  if member.holds(member.me, packet.message) { member.has_reason(member.me, packet.message) }
 }
 
 proof fn step_is_in_time(
@@ -163,14 +145,9 @@ proof fn step_is_in_time(
     // It hadn't delivered this broadcast, or it would have been ready already.
     member.has_reason(member.me, ready)
     prove not before.has_receipt(was.me, id)
+
+    // So its window hasn't yet moved past this broadcast.
     prove id.sequence >= was.delivered[id.sender]
-    prove every first in before.sent {
-      if first.from == was.me and first.message.id.sender == id.sender {
-        first.message.id.sequence < id.sequence + before.group.window
-      }
-    } by {
-      was_in_window(before, was, first)
-    }
   }
 }
 
@@ -190,12 +167,4 @@ proof fn others_are_tracked(
 
   require every request in before.requests { after.requests.has(request) }
   claim after.tracks(other)
-
-  prove every id: BroadcastId {
-    after.has_receipt(other.me, id) == before.has_receipt(other.me, id)
-  }
-
-  prove every id: BroadcastId {
-    if id.sender == other.me { after.has_request(id) == before.has_request(id) }
-  }
 }
