@@ -7,7 +7,7 @@
 - **Must a member survive a restart?** The spec doesn't ask for it. One that loses its state counts as one of the faulty members.
 
 ## Rules that must always hold
-Rules 1 to 4 suppose that no more members are faulty than the group states.
+Rules 1 to 4 suppose that no more members are faulty than the group states. Rule 3 also supposes that the channels do what README.md asks of them.
 
 1. No two honest members deliver different values for one broadcast.
 2. What's delivered in an honest member's name is what that member broadcast.

@@ -49,7 +49,7 @@ A payload can be any type that can be a Map's key, such as text, bytes, integers
 ## What the channels have to do
 - **Say truly who sent each message,** and get every honest member's message through in the end.
 - **Offer a message again if it was `TooEarly`.** A member only has room for each sender's next `window` broadcasts, and an honest member may be further ahead than that. Leave the message with the peer, as by not acknowledging it. If you queue it yourself, a liar can fill that queue.
-- **Let other senders' broadcasts pass it.** Pausing a peer's whole connection can deadlock the group. A stream for each peer and each `message.id.sender` is safe to pause.
+- **Let other senders' broadcasts pass it.** Pausing a peer's whole connection can deadlock the group, as it does in tests/pausing.tests. A stream for each peer and each `message.id.sender` is safe to pause.
 - **Limit a payload's size,** or use a type that does, such as `type Note = Text where it.size <= 1024`. A member keeps up to two windows of each sender's broadcasts. Each holds three copies of its payload if nobody lies, and `2 * size + 1` values at worst.
 
 ## What's reported
@@ -65,18 +65,29 @@ proved.stet runs real members in a network where liars send anything, and honest
 - No two honest members deliver different values for one broadcast.
 - What's delivered in an honest member's name is what that member broadcast.
 - No honest member is reported for misbehavior.
+- Every honest member delivers an honest member's broadcast, and any that another honest member delivered, once the channels have done their part. That holds for any window, and whatever the liars do.
+
+The channels have done their part for a broadcast when each honest member has taken each honest message about it, and about its sender's earlier ones. A message needn't have been taken if it's `TooEarly`, or is behind one that is in a stream for one peer and sender. That's why such a stream is safe to pause. An honest message that's offered is always either taken or `TooEarly`.
 
 However many members lie:
 - Each sender's broadcasts are delivered in order, once each, with no gaps.
 - Each member counts once per round.
 - A member holds at most two windows of each sender's broadcasts. In each, it holds one proposal, and one echo and one ready from each member, at most.
-- A message that contradicts one that's still on record is reported.
-- A call that fails changes nothing.
+- No message from another member is dropped, unless its broadcast was delivered more than a window ago. It's refused as `TooEarly`, or is on record, or is reported.
+- A call that delivers a broadcast also delivers all the later ones that were waiting for it.
+- A message that contradicts one that's still on record is reported. So is a proposal in another member's name, and a message about a broadcast that can't exist.
+- An equivocation is reported once, as soon as the member holds the sender's proposal and more than `faults` echoes of one other value.
+- Each call of `broadcast` and `receive` ends, and one that fails changes nothing.
 - A group is refused exactly when it's too small for its faults, or has a window of 0.
 
-The proofs are checked with Int payloads, and those in the second list with Text too.
+Where the proofs stop:
+- They're checked with Int payloads, and those in the second list with Text too.
+- They suppose that a channel names the true author of each message, and doesn't change it. They don't say when your channels will have done their part, or how long a delivery takes.
+- They cover calls that return. A call panics if memory runs out, and a count that overflows is caught at run time.
 
 ## What's only tested
-- That broadcasts do get through: every honest member delivers an honest member's broadcasts, and any that another honest member delivered. It's tested on groups of up to seven, with liars, delays and a slow member.
-- That the other three offenses are reported when they should be. All of a member's answers are compared with a plain model's.
+- That channels which keep offering messages do run out of them, with everything delivered. It's tested on groups of up to seven, with liars, delays and windows of 1 to 3 and 64, and with a member that's more than two windows behind.
+- That pausing a whole connection can deadlock. One run shows it, with windows of 1, 2 and 64.
+- That the default window is 64.
+- The order of the messages that a call returns, and what its failures hold. A member's answers are also compared with a plain model's, with up to 4 faults and a window of 1 or 2.
 - That messages read back from JSON and from bytes.
