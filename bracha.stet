@@ -84,9 +84,7 @@ pub fn Member.broadcast(edit self, value: T) -> Output<T> fails TooEarly {
   claim if succeeds { @next_sequence == old @next_sequence + 1 }
   claim if succeeds { @has_delivered(result.deliveries, @me, old self) }
   claim if succeeds { @has_kept_up(result, old self) }
-  claim if succeeds {
-    every report in result.misbehavior { @has_seen_equivocation(report) }
-  }
+  claim if succeeds { result.misbehavior.is_empty() }
 
   spec proposal = Message<T> {
     id: BroadcastId { sender: old @me, sequence: old @next_sequence },
@@ -101,7 +99,22 @@ pub fn Member.broadcast(edit self, value: T) -> Output<T> fails TooEarly {
   id = BroadcastId { sender: @me, sequence: @next_sequence }
   if @is_too_early(id) { fail TooEarly { id } }
   @next_sequence += 1
-  @record(@me, Message { id, round: :propose, value })
+  output = @record(@me, Message { id, round: :propose, value })
+
+  // Nobody can have echoed a rival of a broadcast that didn't exist.
+  prove every rival: T {
+    rival == value or @support(Message { id, round: :echo, value: rival }) == 0
+  } by {
+    prove every from: Int {
+      rival == value or not @holds(from, Message { id, round: :echo, value: rival })
+    }
+  }
+
+  prove if output.misbehavior.first() is some(report) {
+    @has_seen_equivocation(report) and report.message.id == id and report.message.value == value
+  }
+
+  output
 }
 
 // Handles a message. `from` has to be the member that the channel says it came from. Messages may
@@ -168,6 +181,8 @@ pub fn Member.receive(edit self, from: Int, message: Message<T>) -> Output<T>
     exposes(result.misbehavior, id) == (@can_expose(id) and not (old self).can_expose(id))
   }
 
+  claim if succeeds { is_at_most_one_about(result.misbehavior, id) }
+
   // A stranger is refused, and a channel is never told that a member is one.
   claim (fails NotAMember) == (not @group.has(from))
 
@@ -233,6 +248,7 @@ fn Member.record(edit self, from: Int, message: Message<T>) -> Output<T> {
   claim @has_handled(from, message, result, old self) and @holds(from, message)
   claim @next_sequence == old @next_sequence and @has_kept_up(result, old self)
   claim every report in result.misbehavior { @has_seen_equivocation(report) }
+  claim is_at_most_one_about(result.misbehavior, message.id)
   claim exposes(result.misbehavior, message.id)
     == (@can_expose(message.id) and not (old self).can_expose(message.id))
   claim if from == @me {

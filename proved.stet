@@ -126,9 +126,6 @@ pub fn Network.broadcast(edit self, me: Int, value: Int) {
   spec (was, member) = ((old @members)[me], @members[me])
   proof step_is_sound(old @history, @history, was, member, packet, output)
   proof deliveries_are_safe(@history)
-  prove every report in output.misbehavior { @history.liars.has(report.member) } by {
-    equivocator_is_a_liar(@history, member, report)
-  }
 
   proof step_is_followed_up(old @history, @history, was, member, packet, output)
   proof step_keeps_receipts(old @history, @history, was, member, me, output)

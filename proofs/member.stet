@@ -185,6 +185,13 @@ spec fn exposes<T: Key + Copy + Owned>(reports: [Misbehavior<T>], id: BroadcastI
   }
 }
 
+spec fn is_at_most_one_about<T: Key + Copy + Owned>(
+  reports: [Misbehavior<T>],
+  id: BroadcastId,
+) -> Bool {
+  reports.size <= 1 and every report in reports { report.message.id == id }
+}
+
 // A member only holds messages that could be honest, and has a reason for each of its own.
 internal proof fn Member.has_reason(self, from: Int, message: Message<T>) {
   require @holds(from, message)
