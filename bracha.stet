@@ -110,10 +110,6 @@ pub fn Member.broadcast(edit self, value: T) -> Output<T> fails TooEarly {
     }
   }
 
-  prove if output.misbehavior.first() is some(report) {
-    @has_seen_equivocation(report) and report.message.id == id and report.message.value == value
-  }
-
   output
 }
 

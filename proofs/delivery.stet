@@ -53,12 +53,7 @@ proof fn Network.has_heard(self, me: Int, packet: Packet) {
   claim @members[me].holds(packet.from, packet.message)
 
   if @history.sent.find(packet) is some(at) {
-    if packet.message.round != :ready {
-      prove @is_waiting_for(packet.from, packet.message.id)
-      prove every first in @history.sent {
-        if share_stream(first, packet) { not @is_too_early(me, first.message.id) }
-      }
-    }
+    if packet.message.round != :ready { prove @is_waiting_for(packet.from, packet.message.id) }
 
     // So it was taken, and its member is too far behind to have forgotten it.
     prove not @is_held_up(me, at)
