@@ -203,3 +203,25 @@ test "a sender is also caught if its proposal arrives after the echoes" {
   expect member.receive(3, proposal).misbehavior
     == report(3, proposal, :equivocation("tea")).misbehavior
 }
+
+test "a sender that tells each member something different is caught" {
+  var member = new_member()
+  _ = member.receive(3, message(:propose, 3, 0, "coffee"))
+  expect member.receive(1, message(:echo, 3, 0, "tea")) == Output {}
+
+  // One of these two echoes could be a lie, but not both.
+  expect member.receive(2, message(:echo, 3, 0, "milk")).misbehavior
+    is [Misbehavior { member: 3, offense: :equivocation(_), .. }]
+}
+
+test "a sender is caught by the time that another value than its proposal is delivered" {
+  var member = new_member()
+  _ = member.receive(3, message(:propose, 3, 0, "coffee"))
+  ready = message(:ready, 3, 0, "tea")
+  expect member.receive(1, ready) == Output {}
+
+  // The echoes may not arrive until the broadcast is forgotten.
+  output = member.receive(2, ready)
+  expect output.deliveries == [Delivery { id: ready.id, value: "tea" }]
+  expect output.misbehavior is [Misbehavior { member: 3, offense: :equivocation(_), .. }]
+}
