@@ -165,17 +165,19 @@ internal spec fn Member.has_seen_equivocation(self, report: Misbehavior<T>) -> B
     and @support(Message { id: told.id, round: :echo, value: rival }) > @group.faults
 }
 
-// Whether it has that much on record against a broadcast's sender.
+// Whether its records show that a sender equivocated. Had the sender proposed nothing else to any
+// honest member, only liars could back anything else, with whatever values and in either round.
 spec fn Member.can_expose(self, id: BroadcastId) -> Bool {
   claim result == (@instances.get(id) is some(instance) and instance.rival_proposal() is not none)
 
-  prove if @instances.get(id) is some(instance) and instance.rival_proposal() is some(rival) {
-    @support(Message { id, round: :echo, value: rival }) > @group.faults
-  }
+  @statement(id.sender, id, :propose) is some(told)
+    and range_list(0, @group.size).count(from => @holds_dissent(from, id, told)) > @group.faults
+}
 
-  @statement(id.sender, id, :propose) is some(told) and any rival: T {
-    rival != told and @support(Message { id, round: :echo, value: rival }) > @group.faults
-  }
+// Whether it has a member on record as backing some other value than `told`.
+spec fn Member.holds_dissent(self, from: Int, id: BroadcastId, told: T) -> Bool {
+  (@statement(from, id, :echo) is some(echoed) and echoed != told)
+    or (@statement(from, id, :ready) is some(ready) and ready != told)
 }
 
 // Whether these reports accuse a broadcast's sender of equivocating in it.

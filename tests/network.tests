@@ -215,6 +215,31 @@ test "a member that's far behind catches up, with the default window" {
   world.expect_all_delivered()
 }
 
+test "a member reports a sender that told more than `faults` others anything else" (
+  shape: Shape,
+  seed: Int,
+) {
+  if shape.faults == 0 { return }
+  var world = World.new(Group.new(shape.size, shape.faults), shape.faults, has_queues: false, seed)
+  id = BroadcastId { sender: shape.size - 1, sequence: 0 }
+  proposals = List.filled_by(world.honest.size, _ => {
+    Message { id, round: :propose, value: world.rng.below(4) }
+  })
+
+  for to, message in proposals {
+    world.in_flight.push(Packet { from: id.sender, to, message })
+  }
+
+  while world.pass_packets(:calm) {}
+
+  for proposal in proposals {
+    told_this = proposals.count(other => other == proposal)
+    is_exposed = proposals.size - told_this > shape.faults
+    expect world.reports.count(report => report.message == proposal)
+      == if is_exposed { told_this } else { 0 }
+  }
+}
+
 // Ten runs of a group of four, which states one fault.
 fn runs_with(liars: Int) -> List<World> {
   List.filled_by(10, seed => {
