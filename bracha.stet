@@ -101,14 +101,18 @@ pub fn Member.broadcast(edit self, value: T) -> Output<T> fails TooEarly {
   @next_sequence += 1
   output = @record(@me, Message { id, round: :propose, value })
 
-  // Nobody can have echoed a rival of a broadcast that didn't exist.
-  prove every rival: T {
-    rival == value or @support(Message { id, round: :echo, value: rival }) == 0
-  } by {
-    prove every from: Int {
-      rival == value or not @holds(from, Message { id, round: :echo, value: rival })
+  // Nobody can have backed a rival of a broadcast that didn't exist.
+  prove every from: Int { not @holds_dissent(from, id, value) } by {
+    if @statement(from, id, :echo) is some(echoed) {
+      prove @holds(from, Message { id, round: :echo, value: echoed })
+    }
+
+    if @statement(from, id, :ready) is some(ready) {
+      prove @holds(from, Message { id, round: :ready, value: ready })
     }
   }
+
+  prove not @can_expose(id)
 
   output
 }
@@ -255,7 +259,7 @@ fn Member.record(edit self, from: Int, message: Message<T>) -> Output<T> {
 
   id = message.id
   edit instance = @instances.get_or_insert_by(id, () => Instance.new(@group, @me, id.sender))
-  was_exposed = instance.rival_proposal() is not none
+  was_exposed = instance.shows_equivocation()
   var rounds = instance.hear(from, message.round, message.value)
 
   // This member's own proposal has to be sent too.
@@ -276,6 +280,9 @@ fn Member.record(edit self, from: Int, message: Message<T>) -> Output<T> {
   // The delivery can't have made it forget this broadcast.
   prove identical(@instances.get(id), some(updated))
   prove every round in rounds { @statement(@me, id, round) == message.value }
+  prove every report in output.misbehavior { @has_seen_equivocation(report) } by {
+    @rivals_are_backed(report)
+  }
 
   output
 }
@@ -284,9 +291,9 @@ fn equivocation_in<T: Key + Copy + Owned>(
   instance: Instance<T>,
   id: BroadcastId,
 ) -> Misbehavior<T>? {
-  rival = try instance.rival_proposal()
+  if not instance.shows_equivocation() { return none }
   proposal = Message<T> { id, round: :propose, value: try instance.statement(id.sender, :propose) }
-  Misbehavior { member: id.sender, message: proposal, offense: :equivocation(rival) }
+  Misbehavior { member: id.sender, message: proposal, offense: :equivocation(instance.rivals()) }
 }
 
 // Delivers a sender's next broadcasts, up to the first that hasn't been accepted.

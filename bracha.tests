@@ -189,7 +189,7 @@ test "a sender that told the others something else is reported once, when that's
 
   // This many echoes could all be lies.
   for from in 1..=faults { expect member.receive(from, echo) == Output {} }
-  expect member.receive(faults + 1, echo) == report(liar, proposal, :equivocation("tea"))
+  expect member.receive(faults + 1, echo) == report(liar, proposal, :equivocation(["tea"]))
   expect member.receive(faults + 2, echo) == Output {}
 }
 
@@ -201,27 +201,39 @@ test "a sender is also caught if its proposal arrives after the echoes" {
 
   proposal = message(:propose, 3, 0, "coffee")
   expect member.receive(3, proposal).misbehavior
-    == report(3, proposal, :equivocation("tea")).misbehavior
+    == report(3, proposal, :equivocation(["tea"])).misbehavior
 }
 
 test "a sender that tells each member something different is caught" {
   var member = new_member()
-  _ = member.receive(3, message(:propose, 3, 0, "coffee"))
+  proposal = message(:propose, 3, 0, "coffee")
+  _ = member.receive(3, proposal)
   expect member.receive(1, message(:echo, 3, 0, "tea")) == Output {}
 
   // One of these two echoes could be a lie, but not both.
-  expect member.receive(2, message(:echo, 3, 0, "milk")).misbehavior
-    is [Misbehavior { member: 3, offense: :equivocation(_), .. }]
+  expect member.receive(2, message(:echo, 3, 0, "milk"))
+    == report(3, proposal, :equivocation(["tea", "milk"]))
 }
 
 test "a sender is caught by the time that another value than its proposal is delivered" {
   var member = new_member()
-  _ = member.receive(3, message(:propose, 3, 0, "coffee"))
+  proposal = message(:propose, 3, 0, "coffee")
+  _ = member.receive(3, proposal)
   ready = message(:ready, 3, 0, "tea")
   expect member.receive(1, ready) == Output {}
 
   // The echoes may not arrive until the broadcast is forgotten.
   output = member.receive(2, ready)
   expect output.deliveries == [Delivery { id: ready.id, value: "tea" }]
-  expect output.misbehavior is [Misbehavior { member: 3, offense: :equivocation(_), .. }]
+  expect output.misbehavior == report(3, proposal, :equivocation(["tea"])).misbehavior
+}
+
+test "a liar can't frame a sender by backing other values in both rounds" {
+  var member = new_member()
+  var arrivals: List<(Int, Message<Text>)> = [
+    (3, message(:echo, 1, 0, "coffee")),
+    (3, message(:ready, 1, 0, "milk")),
+  ]
+  arrivals.insert(each(0..3), (1, message(:propose, 1, 0, "tea")))
+  for (from, arrival) in arrivals { expect member.receive(from, arrival).misbehavior == [] }
 }

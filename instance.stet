@@ -12,6 +12,8 @@ pub type Instance<T: Key + Copy + Owned> {
   proposal: T?,
   echoes: Tally<T>,
   readies: Tally<T>,
+  // How many members back something other than the proposal.
+  dissenters: Size = 0,
 }
   claim @group.has(@me) and @group.has(@sender)
   claim @echoes.group_size == @group.size and @readies.group_size == @group.size
@@ -28,6 +30,7 @@ pub type Instance<T: Key + Copy + Owned> {
         and @readies.support(value) < @group.join_quorum()
     }
   }
+  claim @dissenters == if @proposal is some(told) { dissent(@echoes, @readies, told) } else { 0 }
 
 pub fn Instance.new(group: Group, me: Int, sender: Int) -> Instance<T> {
   require group.has(me) and group.has(sender)
@@ -86,9 +89,12 @@ pub fn Instance.hear(edit self, member: Int, round: Round, value: T) -> List<Rou
       and (@support(:echo, value) >= @group.echo_quorum()
         or @support(:ready, value) - Int(result.has(:ready)) >= @group.join_quorum()))
 
+  was_counted =
+    @proposal is some(told) and (@echoes.opposes(member, told) or @readies.opposes(member, told))
   var replies = List<Round>()
   match round {
     :propose => {
+      @dissenters = @count_dissenters(value)
       @proposal = value
       @echoes.add(@me, value)
       replies.push(:echo)
@@ -97,11 +103,26 @@ pub fn Instance.hear(edit self, member: Int, round: Round, value: T) -> List<Rou
     :ready => @readies.add(member, value)
   }
 
+  spec heard = @readies
   has_support = @echoes.support(value) >= @group.echo_quorum()
     or @readies.support(value) >= @group.join_quorum()
   if has_support and @readies.vote_of(@me) is none {
     @readies.add(@me, value)
     replies.push(:ready)
+  }
+
+  // If this member has just joined in, it's a dissenter too.
+  if @proposal is some(told) and told != value {
+    if not was_counted { @dissenters += 1 }
+    if replies.has(:ready) { @dissenters += 1 }
+  }
+
+  prove if @proposal is some(told) { @dissenters == dissent(@echoes, @readies, told) } by {
+    spec voter = if round == :propose { @me } else { member }
+    if @proposal is some(told) {
+      dissent_after_vote(old @echoes, old @readies, @echoes, heard, voter, told)
+      dissent_after_vote(@echoes, heard, @echoes, @readies, @me, told)
+    }
   }
 
   prove @support(:echo, value) == @echoes.support(value)
@@ -121,21 +142,73 @@ pub fn Instance.accepted(self) -> read T? {
   if @readies.support(value) >= @group.delivery_quorum() { value } else { none }
 }
 
-// A value that the sender must have proposed to some honest member, though it told this one
-// something else.
-pub fn Instance.rival_proposal(self) -> read T? {
-  claim if result is some(rival) {
-    @statement(@sender, :propose) is some(told)
-      and told != rival
-      and @support(:echo, rival) > @group.faults
+// Whether the sender must have told some honest member something other than it told this one.
+pub fn Instance.shows_equivocation(self) -> Bool { @dissenters > @group.faults }
+
+// The values that members back, apart from the proposal.
+pub fn Instance.rivals(self) -> List<T> {
+  claim @has_rivals(result)
+
+  Set.of(@echoes.values() + @readies.values()).keys().filter(value => @proposal != value)
+}
+
+// Whether these values leave out the proposal, and nothing else that a member has given.
+pub spec fn Instance.has_rivals(self, values: [T]) -> Bool {
+  every member: Int {
+    every round: Round {
+      if @statement(member, round) is some(value) { values.has(value) == (@proposal != value) }
+    }
+  }
+}
+
+// How many members have echoed, or are ready with, some other value than `told`.
+spec fn dissent<T: Key + Copy + Owned>(echoes: Tally<T>, readies: Tally<T>, told: T) -> Int {
+  range_list(0, echoes.group_size)
+    .count(member => echoes.opposes(member, told) or readies.opposes(member, told))
+}
+
+// A vote only changes whether its own member is a dissenter.
+proof fn dissent_after_vote<T: Key + Copy + Owned>(
+  echoes: Tally<T>,
+  readies: Tally<T>,
+  new_echoes: Tally<T>,
+  new_readies: Tally<T>,
+  voter: Int,
+  told: T,
+) {
+  require 0 <= voter < echoes.group_size and new_echoes.group_size == echoes.group_size
+  require every other: Int {
+    other == voter
+      or (new_echoes.vote_of(other) == echoes.vote_of(other)
+        and new_readies.vote_of(other) == readies.vote_of(other))
   }
 
-  // It finds one as soon as there are more echoes of it than liars could have made.
-  claim if result is none and @statement(@sender, :propose) is some(told) {
-    every rival: T { rival == told or @support(:echo, rival) <= @group.faults }
+  spec was_dissenter = echoes.opposes(voter, told) or readies.opposes(voter, told)
+  spec is_dissenter = new_echoes.opposes(voter, told) or new_readies.opposes(voter, told)
+
+  claim dissent(new_echoes, new_readies, told) - dissent(echoes, readies, told)
+    == Int(is_dissenter) - Int(was_dissenter)
+
+  count_differs_at(
+    range_list(0, echoes.group_size),
+    voter,
+    member => echoes.opposes(member, told) or readies.opposes(member, told),
+    member => new_echoes.opposes(member, told) or new_readies.opposes(member, told),
+  )
+}
+
+fn Instance.count_dissenters(self, told: T) -> Size {
+  claim result == dissent(@echoes, @readies, told)
+
+  var count: Size = 0
+  for member in 0..@group.size {
+    invariant count == range_list(0, member)
+      .count(other => @echoes.opposes(other, told) or @readies.opposes(other, told))
+
+    if @echoes.opposes(member, told) or @readies.opposes(member, told) { count += 1 }
   }
 
-  @echoes.rival_of(try @proposal, @group.join_quorum())
+  count
 }
 
 // A member is ready by the time that all but `faults` have echoed a value, or more than `faults`

@@ -22,8 +22,9 @@ pub data Delivery<T: Owned> { id: BroadcastId, value: T }
 pub type Offense<T: Owned> =
   // It had already given this other value in the same round.
   | contradiction(T)
-  // It proposed this other value to someone else, since more members echoed it than can be faulty.
-  | equivocation(T)
+  // It proposed at least one of these other values to someone else, since more members back them
+  // than can be faulty. The rest may have been made up by liars.
+  | equivocation(List<T>)
   // It proposed a value for another member's broadcast.
   | impersonation
   // It named a sender outside the group, a negative sequence, or a broadcast that the observer is

@@ -28,6 +28,11 @@ pub fn Tally.new(group_size: Size) -> Tally<T> {
 
 pub fn Tally.vote_of(self, member: Int) -> read T? { @candidates[try @choices.get(member)].value }
 
+// Whether a member has voted for some other value than this one.
+pub fn Tally.opposes(self, member: Int, value: T) -> Bool {
+  @vote_of(member) is some(vote) and vote != value
+}
+
 // How many members have voted for a value.
 pub fn Tally.support(self, value: T) -> Size {
   // Each member counts once.
@@ -36,16 +41,13 @@ pub fn Tally.support(self, value: T) -> Size {
   @candidates.first_where(candidate => candidate.value == value)?.supporters else 0
 }
 
-// A value other than this one that has at least `quorum` supporters.
-pub fn Tally.rival_of(self, value: T, quorum: Size) -> read T? {
-  claim if result is some(rival) { rival != value and @support(rival) >= quorum }
-  claim if result is none and quorum > 0 {
-    every other: T { other == value or @support(other) < quorum }
+// The values that members have voted for.
+pub fn Tally.values(self) -> List<T> {
+  claim every member: Int {
+    if @vote_of(member) is some(value) { result.has(value) }
   }
 
-  (try @candidates.first_where(
-    candidate => candidate.supporters >= quorum and candidate.value != value
-  )).value
+  @candidates.map(candidate => candidate.value)
 }
 
 // Records a member's vote. Nobody gets a second one.

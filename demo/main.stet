@@ -54,7 +54,7 @@ fn describe(report: Misbehavior<Text>) -> Text {
   value = report.message.value
   match report.offense {
     :contradiction(earlier) => "said '{earlier}' and then '{value}'"
-    :equivocation(other) => "proposed '{value}' here and '{other}' elsewhere"
+    :equivocation(rivals) => "proposed '{value}' here and '{rivals.join("' or '")}' elsewhere"
     :impersonation => "spoke in someone else's name"
     :no_such_broadcast => "made up a broadcast"
   }

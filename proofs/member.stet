@@ -154,21 +154,42 @@ internal spec fn Member.has_seen_offense(
   }
 }
 
-// Whether the accused proposed one value to this member, and too many have echoed another for them
-// all to be lying.
+// Whether the accused proposed one value to this member, and too many back the report's other
+// values for them all to be lying.
 internal spec fn Member.has_seen_equivocation(self, report: Misbehavior<T>) -> Bool {
   told = report.message
-  report.offense is :equivocation(rival)
-    and rival != told.value
+  report.offense is :equivocation(rivals)
+    and not rivals.has(told.value)
     and told.round == :propose
     and @holds(report.member, told)
-    and @support(Message { id: told.id, round: :echo, value: rival }) > @group.faults
+    and range_list(0, @group.size).count(from => @holds_vote_for(from, told.id, rivals))
+      > @group.faults
+}
+
+// Whether it has a member on record as backing one of these values.
+internal spec fn Member.holds_vote_for(self, from: Int, id: BroadcastId, values: [T]) -> Bool {
+  claim if result {
+    any vote: Message<T> {
+      vote.id == id and values.has(vote.value) and @holds(from, vote)
+    }
+  }
+
+  prove if @statement(from, id, :echo) is some(value) {
+    @holds(from, Message { id, round: :echo, value })
+  }
+
+  prove if @statement(from, id, :ready) is some(value) {
+    @holds(from, Message { id, round: :ready, value })
+  }
+
+  (@statement(from, id, :echo) is some(echoed) and values.has(echoed))
+    or (@statement(from, id, :ready) is some(ready) and values.has(ready))
 }
 
 // Whether its records show that a sender equivocated. Had the sender proposed nothing else to any
 // honest member, only liars could back anything else, with whatever values and in either round.
 spec fn Member.can_expose(self, id: BroadcastId) -> Bool {
-  claim result == (@instances.get(id) is some(instance) and instance.rival_proposal() is not none)
+  claim result == (@instances.get(id) is some(instance) and instance.shows_equivocation())
 
   @statement(id.sender, id, :propose) is some(told)
     and range_list(0, @group.size).count(from => @holds_dissent(from, id, told)) > @group.faults
@@ -178,6 +199,24 @@ spec fn Member.can_expose(self, id: BroadcastId) -> Bool {
 spec fn Member.holds_dissent(self, from: Int, id: BroadcastId, told: T) -> Bool {
   (@statement(from, id, :echo) is some(echoed) and echoed != told)
     or (@statement(from, id, :ready) is some(ready) and ready != told)
+}
+
+// A report that lists every other value on record has all the dissenters behind it.
+proof fn Member.rivals_are_backed(self, report: Misbehavior<T>) {
+  spec told = report.message
+
+  require told.round == :propose and @holds(report.member, told) and @can_expose(told.id)
+  require report.offense is :equivocation(rivals)
+    and @instances.get(told.id) is some(instance)
+    and instance.has_rivals(rivals)
+
+  claim @has_seen_equivocation(report)
+
+  if report.offense is :equivocation(rivals) {
+    prove every from: Int {
+      if @holds_dissent(from, told.id, told.value) { @holds_vote_for(from, told.id, rivals) }
+    }
+  }
 }
 
 // Whether these reports accuse a broadcast's sender of equivocating in it.

@@ -103,6 +103,18 @@ proof fn quorum_was_proposed(history: History, id: BroadcastId, value: Int) {
   some_member_is_honest(history, from => history.allows(from, Message { id, round: :echo, value }))
 }
 
+// An honest member only echoes, or is ready with, what the sender proposed.
+proof fn votes_were_proposed(history: History) {
+  require history.is_sound()
+  claim every packet in history.sent {
+    history.allows(packet.message.id.sender, Message { ..packet.message, round: :propose })
+  } by {
+    if packet.message.round == :ready {
+      quorum_was_proposed(history, packet.message.id, packet.message.value)
+    }
+  }
+}
+
 proof fn quorums_agree(history: History, id: BroadcastId, first: Int, second: Int) {
   require history.is_sound() and history.has_quorum(id, first) and history.has_quorum(id, second)
   claim first == second
@@ -223,10 +235,24 @@ proof fn equivocator_is_a_liar(history: History, observer: Member<Int>, report: 
   claim history.liars.has(report.member)
 
   observer.has_reason(report.member, report.message)
-  if report.offense is :equivocation(rival) {
-    spec echo = Message<Int> { id: report.message.id, round: :echo, value: rival }
-    some_member_is_honest(history, from => observer.holds(from, echo))
-    prove history.allows(report.member, Message { ..echo, round: :propose })
+  if report.offense is :equivocation(rivals) {
+    spec id = report.message.id
+    some_member_is_honest(history, from => observer.holds_vote_for(from, id, rivals))
+    prove every from: Int {
+      every vote: Message<Int> {
+        if observer.holds(from, vote) and not history.liars.has(from) {
+          history.allows(vote.id.sender, Message { ..vote, round: :propose })
+        }
+      }
+    } by {
+      votes_were_proposed(history)
+    }
+
+    prove every from: Int {
+      if observer.holds_vote_for(from, id, rivals) and not history.liars.has(from) {
+        history.liars.has(report.member)
+      }
+    }
   }
 }
 

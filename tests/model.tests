@@ -5,6 +5,8 @@ import bracha {
 }
 import random
 
+const value_count = 3
+
 data Statement { from: Int, message: Message<Int> }
 
 // It plays member 0.
@@ -80,18 +82,24 @@ fn Model.react(edit self, id: BroadcastId) -> Output<Int> {
   proposed = @value(id.sender, id, :propose)
   if proposed is some(value) { @say_once(Message { id, round: :echo, value }, edit output) }
 
-  for value in [0, 1] {
+  for value in 0..value_count {
     echoes = @support(Message { id, round: :echo, value })
     ready = Message { id, round: :ready, value }
     if 2 * echoes > @size + @faults or @support(ready) > @faults { @say_once(ready, edit output) }
+  }
 
-    if proposed is some(told) and told != value and echoes > @faults and not @exposed.has(id) {
+  if proposed is some(told) and not @exposed.has(id) {
+    dissent = [Round.echo, :ready].flat_map(
+      round => @said.filter(
+        said => said.message.id == id and said.message.round == round and said.message.value != told
+      )
+    )
+    if Set.of(dissent.map(said => said.from)).size > @faults {
       @exposed.push(id)
-      output.misbehavior = blame(
-        id.sender,
-        Message { id, round: :propose, value: told },
-        :equivocation(value),
-      ).misbehavior
+      var rivals = List<Int>()
+      for said in dissent { rivals.push_unique(said.message.value) }
+      proposal = Message { id, round: :propose, value: told }
+      output.misbehavior = blame(id.sender, proposal, :equivocation(rivals)).misbehavior
     }
   }
 
@@ -125,7 +133,7 @@ test "a member answers as the model does" (
   var model = Model { size, faults, window }, rng = random.new(seed)
   for _ in 0..400 {
     // Most messages back one value and name one of two senders, so that quorums do form.
-    value = Int(rng.below(5) == 0)
+    value = if rng.below(5) == 0 { 1 + rng.below(value_count - 1) } else { 0 }
     if rng.below(20) == 0 {
       expect (some(member.broadcast(value)) catch TooEarly(_) { none }) == model.broadcast(value)
       continue
