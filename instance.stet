@@ -202,9 +202,6 @@ fn Instance.count_dissenters(self, told: T) -> Size {
 
   var count: Size = 0
   for member in 0..@group.size {
-    invariant count == range_list(0, member)
-      .count(other => @echoes.opposes(other, told) or @readies.opposes(other, told))
-
     if @echoes.opposes(member, told) or @readies.opposes(member, told) { count += 1 }
   }
 

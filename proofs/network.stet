@@ -109,6 +109,7 @@ proof fn votes_were_proposed(history: History) {
   claim every packet in history.sent {
     history.allows(packet.message.id.sender, Message { ..packet.message, round: :propose })
   } by {
+    // A ready has a quorum of echoes behind it.
     if packet.message.round == :ready {
       quorum_was_proposed(history, packet.message.id, packet.message.value)
     }
@@ -238,16 +239,9 @@ proof fn equivocator_is_a_liar(history: History, observer: Member<Int>, report: 
   if report.offense is :equivocation(rivals) {
     spec id = report.message.id
     some_member_is_honest(history, from => observer.holds_vote_for(from, id, rivals))
-    prove every from: Int {
-      every vote: Message<Int> {
-        if observer.holds(from, vote) and not history.liars.has(from) {
-          history.allows(vote.id.sender, Message { ..vote, round: :propose })
-        }
-      }
-    } by {
-      votes_were_proposed(history)
-    }
 
+    // That member's value was proposed too, and an honest sender only proposes one.
+    votes_were_proposed(history)
     prove every from: Int {
       if observer.holds_vote_for(from, id, rivals) and not history.liars.has(from) {
         history.liars.has(report.member)
