@@ -46,10 +46,12 @@ That prints a proposal, an echo and a ready message, and then `deliver hello`. d
 
 A payload can be any type that can be a Map's key, such as text, bytes, integers, and records or lists of them. Send one that has floats or Maps as bytes. A message can be written as JSON or bytes if its payload can.
 
+A member can't be saved, and one that's made anew after a restart counts as a faulty one. Its broadcasts that reuse a number are lost without a failure, it delivers no more from senders that it had heard from, and it may report honest members.
+
 ## What the channels have to do
 - **Say truly who sent each message,** and get every honest member's message through in the end.
-- **Offer a message again if it was `TooEarly`.** A member only has room for each sender's next `window` broadcasts, and an honest member may be further ahead than that. Leave the message with the peer, as by not acknowledging it. If you queue it yourself, a liar can fill that queue.
-- **Let other senders' broadcasts pass it.** Pausing a peer's whole connection can deadlock the group, as it does in tests/pausing.tests. A stream for each peer and each `message.id.sender` is safe to pause.
+- **Offer a message again if it was `TooEarly`.** A member only has room for each sender's next `window` broadcasts, and an honest member may be further ahead than that. Leave the message with the peer, as by not acknowledging it. If you queue it yourself, a liar can fill that queue. The package doesn't limit what a channel has yet to send, and that keeps growing for a peer that never acknowledges.
+- **Let other senders' broadcasts pass it.** Pausing a peer's whole connection can deadlock the group, as it does in tests/pausing.tests. A stream for each peer and each `message.id.sender` is safe to pause, if it keeps messages in the order that the calls returned them.
 - **Limit a payload's size,** or use a type that does, such as `type Note = Text where it.size <= 1024`. A member keeps up to two windows of each sender's broadcasts. Each holds three copies of its payload if nobody lies, and `2 * size + 1` values at worst.
 
 ## What's reported
@@ -60,14 +62,16 @@ A payload can be any type that can be a Map's key, such as text, bytes, integers
 | `impersonation` | proposed a value for another member's broadcast |
 | `no_such_broadcast` | named a broadcast that can't exist |
 
+Not every lie is reported. A false echo or ready isn't, unless its author gives a second value in that round. Nor is an equivocation by a sender that proposed nothing to the observer.
+
 ## What's proved
 proved.stet runs real members in a network where liars send anything, and honest messages are delayed, repeated or lost. For a group of any size, with no more liars than it states:
 - No two honest members deliver different values for one broadcast.
 - What's delivered in an honest member's name is what that member broadcast.
-- No honest member is reported for misbehavior.
+- No honest member reports an honest member for misbehavior.
 - Every honest member delivers an honest member's broadcast, and any that another honest member delivered, once the channels have done their part. That holds for any window, and whatever the liars do.
 
-The channels have done their part for a broadcast when each honest member has taken each honest message about it, and about its sender's earlier ones. A message needn't have been taken if it's `TooEarly`, or is behind one that is in a stream for one peer and sender. That's why such a stream is safe to pause. An honest message that's offered is always either taken or `TooEarly`.
+The channels have done their part for a broadcast when each honest member has taken each honest message about it, and about its sender's earlier ones. A message needn't have been taken if it's `TooEarly`, or if its author had already sent one about the same sender's broadcasts that's `TooEarly`. That's why an ordered stream for one peer and sender is safe to pause. An honest message that's offered is always either taken or `TooEarly`.
 
 However many members lie:
 - Each sender's broadcasts are delivered in order, once each, with no gaps.

@@ -176,7 +176,8 @@ pub fn Member.receive(edit self, from: Int, message: Message<T>) -> Output<T>
     succeeds and result.misbehavior == [Misbehavior { member: from, message, offense }]
   }
 
-  // An equivocation is reported by the call that makes it certain, and by no later one.
+  // An equivocation is reported by the first call that leaves it with the sender's proposal and
+  // too many votes for anything else, and by no later one.
   claim if succeeds {
     exposes(result.misbehavior, id) == (@can_expose(id) and not (old self).can_expose(id))
   }
