@@ -1,12 +1,7 @@
 # Notes
 
 ## Open questions about the spec
-- **What happens to a message that there's no room for yet?** The spec limits state, and an honest member may be any distance ahead of another, so something has to wait somewhere. Dropping such a message could stall a sender's broadcasts for good. So `receive` refuses it as too early, and the channel has to offer it again. That leaves the channel's outgoing queue for a silent member with no limit. Limiting it would take a way to give up on a member, or to catch one up later.
-- **Does "any payload" include floats and Maps?** Here it's any type that can be a Map's key. A liar could tell two members `0.0` and `-0.0`, or one Map in two orders, and they'd count as one value. Such payloads have to be sent as bytes or text.
-- **Is a payload's size part of the limit on state?** Here the limit counts values. Their size is left to the payload's type or to the channel.
-- **Must a member survive a restart?** The spec doesn't ask for it. One that loses its state counts as one of the faulty members, for good: its first broadcasts are lost without a failure, it delivers no more from senders that it had heard from, and it may report honest members. So restarting each member in turn breaks the group. The alternative is a Member that can be saved before its messages are sent.
-- **Which statements are "contradictory"?** Here it's two values in one round, or a proposal that more than `faults` members vote against. Three other certain lies aren't reported: a sender's echo that differs from its own proposal, a vote that misquotes the observer's own broadcast, and an equivocation by a sender that proposed nothing to the observer. Each would need a new kind of report.
-- **Should members check that they were given the same group?** Messages don't carry its numbers, so nothing does. A member that's given too few faults can be made to deliver a forged value.
+None.
 
 ## Rules that must always hold
 Rules 1 to 4 suppose that no more members are faulty than the group states. Rule 3 also supposes that the channels do what README.md asks of them.

@@ -38,11 +38,13 @@ That prints a proposal, an echo and a ready message, and then `deliver hello`. d
 
 | Call | What it does |
 |-|-|
-| `Group.new(size, faults, window = 64)` | Describes the group, whose members are numbered from 0. It fails unless `size > 3 * faults`. Give every member the same three numbers. |
+| `Group.new(size, faults, window = 64)` | Describes the group, whose members are numbered from 0. It fails unless `size > 3 * faults`. |
 | `Member<T>.new(group, me)` | Makes one member, with payloads of type T. |
 | `member.broadcast(value)` | Starts its next broadcast, whose number is `member.next_sequence`. It fails with `TooEarly` while a whole window of its own are undelivered. |
 | `member.receive(from, message)` | Handles a message. Messages may come in any order, and more than once. |
 | `member.delivered[sender]` | How many of that sender's broadcasts have been delivered. |
+
+**Give every member the same `size`, `faults` and `window`.** Members don't compare their groups, so nothing notices a mistake, and a member that's given too few faults can deliver a forged value.
 
 A payload can be any type that can be a Map's key, such as text, bytes, integers, and records or lists of them. Send one that has floats or Maps as bytes. A message can be written as JSON or bytes if its payload can.
 
@@ -50,9 +52,9 @@ A member can't be saved, and one that's made anew after a restart counts as a fa
 
 ## What the channels have to do
 - **Say truly who sent each message,** and get every honest member's message through in the end.
-- **Offer a message again if it was `TooEarly`.** A member only has room for each sender's next `window` broadcasts, and an honest member may be further ahead than that. Leave the message with the peer, as by not acknowledging it. If you queue it yourself, a liar can fill that queue. The package doesn't limit what a channel has yet to send, and that keeps growing for a peer that never acknowledges.
+- **Offer a message again if it was `TooEarly`.** A member only has room for each sender's next `window` broadcasts, and refuses a message about a later one, though an honest member may be that far ahead. Leave the message with the peer, as by not acknowledging it. If you queue it yourself, a liar can fill that queue. The package doesn't limit what a channel has yet to send, and that keeps growing for a peer that never acknowledges.
 - **Let other senders' broadcasts pass it.** Pausing a peer's whole connection can deadlock the group, as it does in tests/pausing.tests. A stream for each peer and each `message.id.sender` is safe to pause, if it keeps messages in the order that the calls returned them.
-- **Limit a payload's size,** or use a type that does, such as `type Note = Text where it.size <= 1024`. A member keeps up to two windows of each sender's broadcasts. Each holds three copies of its payload if nobody lies, and `2 * size + 1` values at worst.
+- **Limit a payload's size,** or use a type that does, such as `type Note = Text where it.size <= 1024`. The limit on state counts values, and not their size. A member keeps up to two windows of each sender's broadcasts. Each holds three copies of its payload if nobody lies, and `2 * size + 1` values at worst.
 
 ## What's reported
 | Offense | The member |
