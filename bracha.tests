@@ -237,3 +237,67 @@ test "a liar can't frame a sender by backing other values in both rounds" {
   arrivals.insert(each(0..3), (1, message(:propose, 1, 0, "tea")))
   for (from, arrival) in arrivals { expect member.receive(from, arrival).misbehavior == [] }
 }
+
+fn misquote(member: Int, vote: Message<Text>, proposed: Str) -> Misbehavior<Text> {
+  Misbehavior { member, message: vote, offense: :misquote(proposed) }
+}
+
+test "a sender that misquotes its own proposal is reported, once in each round" {
+  var member = new_member()
+  expect member.receive(3, message(:propose, 3, 0, "tea")).misbehavior == []
+
+  echo = message(:echo, 3, 0, "coffee")
+  expect member.receive(3, echo) == report(3, echo, :misquote("tea"))
+  expect member.receive(3, echo) == Output {}
+
+  second_echo = message(:echo, 3, 0, "milk")
+  expect member.receive(3, second_echo) == report(3, second_echo, :contradiction("coffee"))
+
+  ready = message(:ready, 3, 0, "milk")
+  expect member.receive(3, ready) == report(3, ready, :misquote("tea"))
+}
+
+test "a late proposal shows up its sender's echo, its ready and its equivocation, in that order" {
+  var member = new_member()
+  (echo, ready) = (message(:echo, 3, 0, "coffee"), message(:ready, 3, 0, "milk"))
+  expect member.receive(3, ready) == Output {}
+  expect member.receive(3, echo) == Output {}
+  expect member.receive(1, echo) == Output {}
+
+  proposal = message(:propose, 3, 0, "tea")
+  expect member.receive(3, proposal) == Output {
+    messages: [message(:echo, 3, 0, "tea")],
+    misbehavior: [
+      misquote(3, echo, "tea"),
+      misquote(3, ready, "tea"),
+      Misbehavior { member: 3, message: proposal, offense: :equivocation(["coffee", "milk"]) },
+    ],
+  }
+}
+
+test "a misquote still counts as a vote, and those who echo the same aren't blamed" {
+  var member = new_member()
+  (proposal, echo) = (message(:propose, 3, 0, "tea"), message(:echo, 3, 0, "coffee"))
+  expect member.receive(3, proposal).misbehavior == []
+  expect member.receive(3, echo) == report(3, echo, :misquote("tea"))
+  expect member.receive(1, echo) == report(3, proposal, :equivocation(["coffee"]))
+  expect member.receive(2, echo) == Output { messages: [message(:ready, 3, 0, "coffee")] }
+}
+
+test "a false vote that follows a true one is a contradiction, and no misquote" {
+  var member = new_member()
+  round = each(Round.echo, Round.ready)
+  _ = member.receive(3, message(:propose, 3, 0, "tea"))
+  expect member.receive(3, message(round, 3, 0, "tea")) == Output {}
+
+  second = message(round, 3, 0, "coffee")
+  expect member.receive(3, second) == report(3, second, :contradiction("tea"))
+}
+
+test "a proposal that arrives after the delivery still shows up a misquote" {
+  var member = new_member()
+  echo = message(:echo, 3, 0, "coffee")
+  expect member.receive(3, echo) == Output {}
+  expect settle(edit member, 3, 0, "tea") == ["tea"]
+  expect member.receive(3, message(:propose, 3, 0, "tea")).misbehavior == [misquote(3, echo, "tea")]
+}

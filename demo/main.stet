@@ -57,6 +57,7 @@ fn describe(report: Misbehavior<Text>) -> Text {
     :equivocation(rivals) => "proposed '{value}' here and '{rivals.join("' or '")}' elsewhere"
     :impersonation => "spoke in someone else's name"
     :no_such_broadcast => "made up a broadcast"
+    :misquote(proposed) => "misquoted '{proposed}' as '{value}'"
   }
 }
 

@@ -146,7 +146,7 @@ internal spec fn Member.has_seen_offense(
   report.member == from and report.message == message and match report.offense {
     :contradiction(earlier) =>
       earlier != message.value and @holds(from, Message { ..message, value: earlier })
-    :equivocation(_) => false
+    :equivocation(_) | :misquote(_) => false
     :impersonation => message.round == :propose and from != id.sender
     :no_such_broadcast => not @group.has(id.sender)
       or id.sequence < 0
