@@ -176,6 +176,10 @@ pub fn Member.receive(edit self, from: Int, message: Message<T>) -> Output<T>
     succeeds and result.misbehavior == [Misbehavior { member: from, message, offense }]
   }
 
+  // A misquote is reported by the first call that leaves it with both the vote and the proposal,
+  // and by no other.
+  claim if succeeds { @has_reported_misquotes(result.misbehavior, old self) }
+
   // An equivocation is reported by the first call that leaves it with the sender's proposal and
   // too many votes for anything else, and by no later one.
   claim if succeeds {

@@ -154,6 +154,31 @@ internal spec fn Member.has_seen_offense(
   }
 }
 
+// Whether its records show that the accused voted against a proposal that it can't have been misled
+// about, since it made that proposal itself.
+internal spec fn Member.has_seen_misquote(self, report: Misbehavior<T>) -> Bool {
+  vote = report.message
+  report.offense is :misquote(proposed)
+    and proposed != vote.value
+    and @holds(report.member, vote)
+    and @holds(vote.id.sender, Message { id: vote.id, round: :propose, value: proposed })
+    and vote.id.sender == report.member
+    and report.member != @me
+}
+
+// Whether the misquotes in these reports are just those that have come on record since `before`.
+internal spec fn Member.has_reported_misquotes(
+  self,
+  reports: [Misbehavior<T>],
+  before: Member<T>,
+) -> Bool {
+  every report: Misbehavior<T> {
+    if report.offense is :misquote(_) {
+      reports.has(report) == (@has_seen_misquote(report) and not before.has_seen_misquote(report))
+    }
+  }
+}
+
 // Whether the accused proposed one value to this member, and too many back the report's other
 // values for them all to be lying.
 internal spec fn Member.has_seen_equivocation(self, report: Misbehavior<T>) -> Bool {

@@ -17,6 +17,7 @@ type Model {
   said: List<Statement> = [],
   delivered: List<BroadcastId> = [],
   exposed: List<BroadcastId> = [],
+  misquotes: List<Statement> = [],
 }
 
 fn Model.value(self, from: Int, id: BroadcastId, round: Round) -> Int? {
@@ -88,18 +89,25 @@ fn Model.react(edit self, id: BroadcastId) -> Output<Int> {
     if 2 * echoes > @size + @faults or @support(ready) > @faults { @say_once(ready, edit output) }
   }
 
-  if proposed is some(told) and not @exposed.has(id) {
+  if proposed is some(told) {
     dissent = [Round.echo, :ready].flat_map(
       round => @said.filter(
         said => said.message.id == id and said.message.round == round and said.message.value != told
       )
     )
-    if Set.of(dissent.map(said => said.from)).size > @faults {
+    for said in dissent {
+      if said.from == id.sender and said.from != 0 and not @misquotes.has(said) {
+        @misquotes.push(said)
+        output.misbehavior += blame(said.from, said.message, :misquote(told)).misbehavior
+      }
+    }
+
+    if Set.of(dissent.map(said => said.from)).size > @faults and not @exposed.has(id) {
       @exposed.push(id)
       var rivals = List<Int>()
       for said in dissent { rivals.push_unique(said.message.value) }
       proposal = Message { id, round: :propose, value: told }
-      output.misbehavior = blame(id.sender, proposal, :equivocation(rivals)).misbehavior
+      output.misbehavior += blame(id.sender, proposal, :equivocation(rivals)).misbehavior
     }
   }
 
