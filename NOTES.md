@@ -13,12 +13,13 @@ Rules 1 to 4 suppose that no more members are faulty than the group states. Rule
 5. Each sender's broadcasts are delivered in order, once each, with no gaps.
 6. Each member counts once per round, and nothing that it sends makes another hold more than a fixed number of values.
 7. A group that's too small for its stated number of faults is refused.
+8. Every misquote that a member has on record has been reported, exactly once.
 
 ## Other rules
 - A member is ready with a value once more than (size + faults) / 2 members have echoed it, or more than `faults` are ready with it. It delivers once more than 2 * faults are ready.
 - A member's first value in a round stands. Being reported doesn't stop its other votes from counting.
-- Reports aren't stored. Each offending message is reported each time that it arrives, and an equivocation once for each broadcast.
-- A delivered broadcast is remembered until `window` more of its sender's have been delivered. After that, messages about it are ignored, so a contradiction goes unnoticed.
+- Reports aren't stored. A misquote is reported once, and an equivocation once for each broadcast. Any other offending message is reported each time that it arrives.
+- A delivered broadcast is remembered until `window` more of its sender's have been delivered. After that, messages about it are ignored, so a contradiction or a misquote goes unnoticed.
 - A message from a member to itself is ignored, since it was counted when it was made.
 - A `from` or a `me` outside the group fails with `NotAMember`, and isn't reported as misbehavior.
 - If a faulty sender never completes one broadcast, its later ones are never delivered. Other senders aren't held up.

@@ -134,7 +134,9 @@ pub fn Member.receive(edit self, from: Int, message: Message<T>) -> Output<T>
 
   claim if succeeds {
     every report in result.misbehavior {
-      @has_seen_offense(from, message, report) or @has_seen_equivocation(report)
+      @has_seen_offense(from, message, report)
+        or @has_seen_misquote(report)
+        or @has_seen_equivocation(report)
     }
   }
 
@@ -186,7 +188,7 @@ pub fn Member.receive(edit self, from: Int, message: Message<T>) -> Output<T>
     exposes(result.misbehavior, id) == (@can_expose(id) and not (old self).can_expose(id))
   }
 
-  claim if succeeds { is_at_most_one_about(result.misbehavior, id) }
+  claim if succeeds { are_in_order_about(result.misbehavior, id) }
 
   // A stranger is refused, and a channel is never told that a member is one.
   claim (fails NotAMember) == (not @group.has(from))
@@ -252,8 +254,12 @@ fn Member.record(edit self, from: Int, message: Message<T>) -> Output<T> {
   claim @has_delivered(result.deliveries, message.id.sender, old self)
   claim @has_handled(from, message, result, old self) and @holds(from, message)
   claim @next_sequence == old @next_sequence and @has_kept_up(result, old self)
-  claim every report in result.misbehavior { @has_seen_equivocation(report) }
-  claim is_at_most_one_about(result.misbehavior, message.id)
+  claim every report in result.misbehavior {
+    @has_seen_misquote(report) or @has_seen_equivocation(report)
+  }
+
+  claim are_in_order_about(result.misbehavior, message.id)
+  claim @has_reported_misquotes(result.misbehavior, old self)
   claim exposes(result.misbehavior, message.id)
     == (@can_expose(message.id) and not (old self).can_expose(message.id))
   claim if from == @me {
@@ -270,9 +276,7 @@ fn Member.record(edit self, from: Int, message: Message<T>) -> Output<T> {
   // This member's own proposal has to be sent too.
   if from == @me { rounds.insert(0, :propose) }
   var output = Output { messages: rounds.map(round => Message { ..message, round }) }
-  if not was_exposed and equivocation_in(instance, id) is some(report) {
-    output.misbehavior.push(report)
-  }
+  equivocation = if was_exposed { none } else { equivocation_in(instance, id) }
 
   prove every round in rounds { (old self).statement(@me, id, round) is none }
   prove every said in output.messages {
@@ -285,11 +289,40 @@ fn Member.record(edit self, from: Int, message: Message<T>) -> Output<T> {
   // The delivery can't have made it forget this broadcast.
   prove identical(@instances.get(id), some(updated))
   prove every round in rounds { @statement(@me, id, round) == message.value }
-  prove every report in output.misbehavior { @has_seen_equivocation(report) } by {
-    @rivals_are_backed(report)
+  prove if equivocation is some(report) { @has_seen_equivocation(report) } by {
+    if equivocation is some(found) { @rivals_are_backed(found) }
   }
 
+  output.misbehavior = @misquotes_shown_by(from, message)
+  if equivocation is some(report) { output.misbehavior.push(report) }
+
+  proof @new_misquotes_rest_on(from, message, output, old self)
   output
+}
+
+// The misquotes that a message shows, now that it's on record. A vote can only show itself, and a
+// proposal shows those of its sender's votes that came before it.
+fn Member.misquotes_shown_by(self, from: Int, message: Message<T>) -> List<Misbehavior<T>> {
+  claim are_in_order_about(result, message.id)
+  claim every report: Misbehavior<T> {
+    result.has(report) == (@has_seen_misquote(report) and rests_on(report, from, message))
+  }
+
+  // Anyone else may be repeating what the sender told it.
+  id = message.id
+  if from == @me or id.sender != from { return [] }
+  proposed = @statement(id.sender, id, :propose) else return []
+
+  var reports = List<Misbehavior<T>>()
+  for round in [Round.echo, :ready] {
+    if message.round != :propose and message.round != round { continue }
+    if @statement(from, id, round) is some(value) and value != proposed {
+      vote = Message<T> { id, round, value }
+      reports.push(Misbehavior { member: from, message: vote, offense: :misquote(proposed) })
+    }
+  }
+
+  reports
 }
 
 fn equivocation_in<T: Key + Copy + Owned>(

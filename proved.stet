@@ -163,6 +163,8 @@ pub fn Network.receive(edit self, me: Int, from: Int, message: Message<Int>) {
   prove every report in output.misbehavior { @history.liars.has(report.member) } by {
     if member.has_seen_equivocation(report) {
       equivocator_is_a_liar(@history, member, report)
+    } else if member.has_seen_misquote(report) {
+      misquoter_is_a_liar(@history, member, report)
     } else {
       offender_is_a_liar(@history, member, packet, report)
     }

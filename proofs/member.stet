@@ -179,6 +179,34 @@ internal spec fn Member.has_reported_misquotes(
   }
 }
 
+// Whether a message is the accused's vote in this misquote, or its proposal.
+spec fn rests_on<T: Key + Copy + Owned>(
+  report: Misbehavior<T>,
+  from: Int,
+  message: Message<T>,
+) -> Bool {
+  report.member == from
+    and report.message.id == message.id
+    and (message.round == :propose or message.round == report.message.round)
+}
+
+// A new statement brings on record just the misquotes that rest on it.
+proof fn Member.new_misquotes_rest_on(
+  self,
+  from: Int,
+  message: Message<T>,
+  output: Output<T>,
+  before: Member<T>,
+) {
+  require @has_handled(from, message, output, before)
+  require before.statement(from, message.id, message.round) is none
+  claim every report: Misbehavior<T> {
+    if @has_seen_misquote(report) {
+      rests_on(report, from, message) == (not before.has_seen_misquote(report))
+    }
+  }
+}
+
 // Whether the accused proposed one value to this member, and too many back the report's other
 // values for them all to be lying.
 internal spec fn Member.has_seen_equivocation(self, report: Misbehavior<T>) -> Bool {
@@ -251,11 +279,25 @@ spec fn exposes<T: Key + Copy + Owned>(reports: [Misbehavior<T>], id: BroadcastI
   }
 }
 
-spec fn is_at_most_one_about<T: Key + Copy + Owned>(
+// Whether these reports are all about one broadcast, and in order. None comes before itself, so
+// none is repeated.
+spec fn are_in_order_about<T: Key + Copy + Owned>(
   reports: [Misbehavior<T>],
   id: BroadcastId,
 ) -> Bool {
-  reports.size <= 1 and every report in reports { report.message.id == id }
+  every at, report in reports {
+    report.message.id == id and every earlier in 0..at { comes_before(reports[earlier], report) }
+  }
+}
+
+// The order is a misquoting echo, a misquoting ready, an equivocation. Any other report comes
+// alone.
+spec fn comes_before<T: Key + Copy + Owned>(first: Misbehavior<T>, second: Misbehavior<T>) -> Bool {
+  first.offense is :misquote(_) and match second.offense {
+    :misquote(_) => first.message.round == :echo and second.message.round == :ready
+    :equivocation(_) => true
+    else => false
+  }
 }
 
 // A member only holds messages that could be honest, and has a reason for each of its own.
