@@ -301,3 +301,61 @@ test "a proposal that arrives after the delivery still shows up a misquote" {
   expect settle(edit member, 3, 0, "tea") == ["tea"]
   expect member.receive(3, message(:propose, 3, 0, "tea")).misbehavior == [misquote(3, echo, "tea")]
 }
+
+// Has members 1 and 2 echo one of member 0's broadcasts and be ready with it, which delivers it.
+fn back_own_broadcast(edit member: Member<Text>, sequence: Int, value: Str) {
+  var delivered = List<Text>()
+  for round in [Round.echo, :ready] {
+    for from in [1, 2] {
+      output = member.receive(from, message(round, 0, sequence, value))
+      expect output.misbehavior == []
+      delivered += output.deliveries.map(delivery => delivery.value)
+    }
+  }
+
+  expect delivered == [value]
+}
+
+test "a member that misquotes the observer is reported, before delivery and after it" {
+  var member = new_member()
+  (echo, ready) = (message(:echo, 0, 0, "coffee"), message(:ready, 0, 0, "coffee"))
+  expect member.broadcast("tea").misbehavior == []
+  expect member.receive(3, echo) == report(3, echo, :misquote("tea"))
+
+  back_own_broadcast(edit member, 0, "tea")
+  expect member.receive(3, ready) == report(3, ready, :misquote("tea"))
+  for vote in [echo, ready] { expect member.receive(3, vote) == Output {} }
+}
+
+test "in a group with no faults, a member that's misquoted blames the liar and not itself" {
+  var member = Member<Text>.new(Group.new(3, 0), 0)
+  echo = message(:echo, 0, 0, "coffee")
+  expect member.broadcast("tea").misbehavior == []
+  expect member.receive(2, echo) == report(2, echo, :misquote("tea"))
+}
+
+test "a misquote is reported until its broadcast is forgotten" {
+  var member = new_member(window: 1)
+  for sequence, value in ["tea", "milk"] {
+    expect member.broadcast(value).misbehavior == []
+    back_own_broadcast(edit member, sequence, value)
+  }
+
+  expect member.receive(3, message(:echo, 0, 0, "coffee")) == Output {}
+  echo = message(:echo, 0, 1, "coffee")
+  expect member.receive(3, echo) == report(3, echo, :misquote("milk"))
+}
+
+test "a member that too many liars turn against its own proposal doesn't report itself" {
+  var member = new_member()
+  ready = message(:ready, 0, 0, "coffee")
+  _ = member.broadcast("tea")
+  expect member.receive(1, ready) == report(1, ready, :misquote("tea"))
+  expect member.receive(2, ready) == Output {
+    messages: [ready],
+    deliveries: [Delivery { id: ready.id, value: "coffee" }],
+    misbehavior: [misquote(2, ready, "tea")],
+  }
+
+  expect member.receive(0, ready) == Output {}
+}
