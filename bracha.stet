@@ -178,6 +178,11 @@ pub fn Member.receive(edit self, from: Int, message: Message<T>) -> Output<T>
     succeeds and result.misbehavior == [Misbehavior { member: from, message, offense }]
   }
 
+  // A member never reports itself, however many others lie.
+  claim if succeeds {
+    every report in result.misbehavior { report.member != @me }
+  }
+
   // A misquote is reported by the first call that leaves it with both the vote and the proposal,
   // and by no other.
   claim if succeeds { @has_reported_misquotes(result.misbehavior, old self) }

@@ -155,14 +155,14 @@ internal spec fn Member.has_seen_offense(
 }
 
 // Whether its records show that the accused voted against a proposal that it can't have been misled
-// about, since it made that proposal itself.
+// about, since either it or this member made that proposal.
 internal spec fn Member.has_seen_misquote(self, report: Misbehavior<T>) -> Bool {
   vote = report.message
   report.offense is :misquote(proposed)
     and proposed != vote.value
     and @holds(report.member, vote)
     and @holds(vote.id.sender, Message { id: vote.id, round: :propose, value: proposed })
-    and vote.id.sender == report.member
+    and (vote.id.sender == report.member or vote.id.sender == @me)
     and report.member != @me
 }
 

@@ -96,13 +96,16 @@ fn Model.react(edit self, id: BroadcastId) -> Output<Int> {
       )
     )
     for said in dissent {
-      if said.from == id.sender and said.from != 0 and not @misquotes.has(said) {
+      if (id.sender == said.from or id.sender == 0)
+          and said.from != 0
+          and not @misquotes.has(said) {
         @misquotes.push(said)
         output.misbehavior += blame(said.from, said.message, :misquote(told)).misbehavior
       }
     }
 
-    if Set.of(dissent.map(said => said.from)).size > @faults and not @exposed.has(id) {
+    dissenters = Set.of(dissent.map(said => said.from))
+    if id.sender != 0 and dissenters.size > @faults and not @exposed.has(id) {
       @exposed.push(id)
       var rivals = List<Int>()
       for said in dissent { rivals.push_unique(said.message.value) }
