@@ -188,7 +188,7 @@ pub fn Member.receive(edit self, from: Int, message: Message<T>) -> Output<T>
   claim if succeeds { @has_reported_misquotes(result.misbehavior, old self) }
 
   // An equivocation is reported by the first call that leaves it with the sender's proposal and
-  // too many votes for anything else, and by no later one.
+  // too many votes for anything else, and by no later one. That leaves out its own broadcasts.
   claim if succeeds {
     exposes(result.misbehavior, id) == (@can_expose(id) and not (old self).can_expose(id))
   }
@@ -256,6 +256,7 @@ fn Member.record(edit self, from: Int, message: Message<T>) -> Output<T> {
   proved require not @is_too_early(message.id) and not @has_forgotten(message.id)
   proved require @statement(from, message.id, message.round) is none
   proved require if message.round == :propose { from == message.id.sender } else { from != @me }
+  proved require if from == @me { not @instances.has(message.id) }
   claim @has_delivered(result.deliveries, message.id.sender, old self)
   claim @has_handled(from, message, result, old self) and @holds(from, message)
   claim @next_sequence == old @next_sequence and @has_kept_up(result, old self)
@@ -313,9 +314,9 @@ fn Member.misquotes_shown_by(self, from: Int, message: Message<T>) -> List<Misbe
     result.has(report) == (@has_seen_misquote(report) and rests_on(report, from, message))
   }
 
-  // Anyone else may be repeating what the sender told it.
+  // A vote in a third member's broadcast may just repeat what that member told the voter.
   id = message.id
-  if from == @me or id.sender != from { return [] }
+  if from == @me or (id.sender != from and id.sender != @me) { return [] }
   proposed = @statement(id.sender, id, :propose) else return []
 
   var reports = List<Misbehavior<T>>()

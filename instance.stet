@@ -142,8 +142,9 @@ pub fn Instance.accepted(self) -> read T? {
   if @readies.support(value) >= @group.delivery_quorum() { value } else { none }
 }
 
-// Whether the sender must have told some honest member something other than it told this one.
-pub fn Instance.shows_equivocation(self) -> Bool { @dissenters > @group.faults }
+// Whether the sender must have told some honest member something other than it told this one. If
+// this member is the sender, it knows that it didn't, and that the dissenters are lying.
+pub fn Instance.shows_equivocation(self) -> Bool { @sender != @me and @dissenters > @group.faults }
 
 // The values that members back, apart from the proposal.
 pub fn Instance.rivals(self) -> List<T> {

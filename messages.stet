@@ -30,7 +30,7 @@ pub type Offense<T: Owned> =
   // It named a sender outside the group, a negative sequence, or a broadcast that the observer is
   // supposed to have made and hasn't.
   | no_such_broadcast
-  // Its echo or ready differs from this value, which it proposed itself.
+  // Its echo or ready differs from this value, which either it or the observer proposed.
   | misquote(T)
 
 // A member, and the message that gave it away. Messages aren't signed, so this is no evidence to

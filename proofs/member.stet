@@ -198,8 +198,9 @@ proof fn Member.new_misquotes_rest_on(
   output: Output<T>,
   before: Member<T>,
 ) {
-  require @has_handled(from, message, output, before)
+  require @has_handled(from, message, output, before) and @holds(from, message)
   require before.statement(from, message.id, message.round) is none
+  require if from == @me { not before.instances.has(message.id) }
   claim every report: Misbehavior<T> {
     if @has_seen_misquote(report) {
       rests_on(report, from, message) == (not before.has_seen_misquote(report))
@@ -239,12 +240,13 @@ internal spec fn Member.holds_vote_for(self, from: Int, id: BroadcastId, values:
     or (@statement(from, id, :ready) is some(ready) and values.has(ready))
 }
 
-// Whether its records show that a sender equivocated. Had the sender proposed nothing else to any
+// Whether its records show that another member equivocated. Had it proposed nothing else to any
 // honest member, only liars could back anything else, with whatever values and in either round.
 spec fn Member.can_expose(self, id: BroadcastId) -> Bool {
   claim result == (@instances.get(id) is some(instance) and instance.shows_equivocation())
 
-  @statement(id.sender, id, :propose) is some(told)
+  id.sender != @me
+    and @statement(id.sender, id, :propose) is some(told)
     and range_list(0, @group.size).count(from => @holds_dissent(from, id, told)) > @group.faults
 }
 

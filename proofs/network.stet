@@ -251,7 +251,8 @@ proof fn equivocator_is_a_liar(history: History, observer: Member<Int>, report: 
 }
 
 proof fn misquoter_is_a_liar(history: History, observer: Member<Int>, report: Misbehavior<Int>) {
-  require history.is_sound() and history.explains(observer) and observer.has_seen_misquote(report)
+  require history.is_sound() and history.explains(observer) and not history.liars.has(observer.me)
+  require observer.has_seen_misquote(report)
   claim history.liars.has(report.member)
 
   // An honest member's vote was proposed, and an honest sender only proposes one value.

@@ -257,6 +257,7 @@ test "a liar gets some broadcasts delivered, and gets caught" {
   offenses = worlds.flat_map(world => world.reports.map(report => report.offense))
   expect offenses.any(offense => offense is :contradiction(_))
   expect offenses.any(offense => offense is :equivocation(_))
+  expect offenses.any(offense => offense is :misquote(_))
 }
 
 test "one liar more than the group states can split it" {
