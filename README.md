@@ -86,7 +86,7 @@ However many members lie:
 - A call that delivers a broadcast also delivers all the later ones that were waiting for it.
 - A message that contradicts one that's still on record is reported. So is a proposal in another member's name, and a message about a broadcast that can't exist.
 - An equivocation is reported once, as soon as the member holds the sender's proposal, and echoes or readies of anything else from more than `faults` members.
-- Each call of `broadcast` and `receive` ends, and one that fails changes nothing.
+- Each call of `broadcast` and `receive` ends, and one that fails changes nothing. Its `TooEarly` names the broadcast that had no room, and its `NotAMember` names the stranger.
 - A group is refused exactly when it's too small for its faults, or has a window of 0.
 
 Where the proofs stop:
@@ -98,5 +98,5 @@ Where the proofs stop:
 - That channels which keep offering messages do run out of them, with everything delivered. It's tested on groups of up to seven, with liars, delays and windows of 1 to 3 and 64, and with a member that's more than two windows behind.
 - That pausing a whole connection can deadlock. One run shows it, with windows of 1, 2 and 64.
 - That the default window is 64.
-- The order of the messages that a call returns, what its failures hold, and exactly which values an equivocation lists. A member's answers are also compared with a plain model's, with up to 4 faults and a window of 1 or 2.
+- The order of the messages that a call returns, what the failures of `Group.new` and `Member.new` hold, and exactly which values an equivocation lists. A member's answers are also compared with a plain model's, with up to 4 faults and a window of 1 or 2.
 - That messages read back from JSON and from bytes.

@@ -80,6 +80,10 @@ pub fn Member.new(group: Group, me: Int) -> Member<T> fails NotAMember {
 pub fn Member.broadcast(edit self, value: T) -> Output<T> fails TooEarly {
   claim terminates
   claim fails == (old @next_sequence - old @delivered[@me] >= @group.window)
+  claim if fails TooEarly { id: refused } {
+    refused == BroadcastId { sender: @me, sequence: @next_sequence }
+  }
+
   claim if fails { identical(self, old self) }
   claim if succeeds { @next_sequence == old @next_sequence + 1 }
   claim if succeeds { @has_delivered(result.deliveries, @me, old self) }
@@ -204,6 +208,11 @@ pub fn Member.receive(edit self, from: Int, message: Message<T>) -> Output<T>
       or (@group.has(message.id.sender)
         and message.id.sequence - @delivered[message.id.sender] >= @group.window)
   }
+
+  // A failure names the stranger, or the broadcast that had no room, whose sender the channel has
+  // to wait for.
+  claim if fails NotAMember { member } { member == from }
+  claim if fails TooEarly { id: refused } { refused == message.id }
 
   if not @group.has(from) { fail NotAMember { member: from } }
 

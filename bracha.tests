@@ -84,6 +84,13 @@ test "a message beyond the window is refused until there's room for it" {
   expect member.receive(3, message(:echo, 3, Int.max_value(), "last")) fails TooEarly { .. }
 }
 
+test "a refusal names the broadcast's sender, and not the member that the message came from" {
+  var member = new_member()
+  expect member.receive(1, message(:echo, 2, 64, "tea")) fails TooEarly {
+    id: BroadcastId { sender: 2, sequence: 64 },
+  }
+}
+
 test "the default window has room for 64 of each sender's broadcasts, and no more" {
   var member = Member<Text>.new(Group.new(4, 1), 0)
   for sequence in 0..64 {
