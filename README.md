@@ -85,7 +85,10 @@ However many members lie:
 - No message from another member is dropped, unless its broadcast was delivered more than a window ago. It's refused as `TooEarly`, or is on record, or is reported.
 - A call that delivers a broadcast also delivers all the later ones that were waiting for it.
 - A message that contradicts one that's still on record is reported. So is a proposal in another member's name, and a message about a broadcast that can't exist.
-- An equivocation is reported once, as soon as the member holds the sender's proposal, and echoes or readies of anything else from more than `faults` members.
+- Another member's equivocation is reported once, as soon as the observer holds its proposal, and echoes or readies of anything else from more than `faults` members.
+- Every misquote by another member that's on record has been reported exactly once, by the call that brought it on record. Nothing else is reported as a misquote.
+- A call's reports come in the order that's given above.
+- No member reports itself.
 - Each call of `broadcast` and `receive` ends, and one that fails changes nothing. Its `TooEarly` names the broadcast that had no room, and its `NotAMember` names the stranger.
 - A group is refused exactly when it's too small for its faults, or has a window of 0.
 

@@ -89,6 +89,7 @@ pub fn Member.broadcast(edit self, value: T) -> Output<T> fails TooEarly {
   claim if succeeds { @has_delivered(result.deliveries, @me, old self) }
   claim if succeeds { @has_kept_up(result, old self) }
   claim if succeeds { result.misbehavior.is_empty() }
+  claim if succeeds { @has_reported_misquotes(result.misbehavior, old self) }
 
   spec proposal = Message<T> {
     id: BroadcastId { sender: old @me, sequence: old @next_sequence },

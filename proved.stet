@@ -192,3 +192,38 @@ fn History.add(edit self, me: Int, output: Output<Int>) {
   @receipts += output.deliveries.map(delivery => Receipt { member: me, delivery })
   @reports += output.misbehavior
 }
+
+// One member, and all that it has ever reported. Anyone may tell it anything, so unlike Network's,
+// these claims hold however many members lie.
+pub type Observer { member: Member<Int>, reports: List<Misbehavior<Int>> = [] }
+  // Every misquote that it has on record has been reported, exactly once.
+  claim every report: Misbehavior<Int> {
+    if @member.has_seen_misquote(report) { @reports.has(report) }
+  }
+  claim every at, report in @reports {
+    if report.offense is :misquote(_) {
+      every earlier in 0..at { @reports[earlier] != report }
+    }
+  }
+  // It has never reported itself.
+  claim every report in @reports { report.member != @member.me }
+  // A misquote can't come on record a second time, since it stays until it's forgotten for good.
+  claim every report in @reports {
+    if report.offense is :misquote(_) {
+      @member.has_seen_misquote(report) or @member.has_forgotten(report.message.id)
+    }
+  }
+
+pub fn Observer.new(group: Group, me: Int) -> Observer {
+  Observer { member: Member.new(group, me) }
+}
+
+pub fn Observer.broadcast(edit self, value: Int) {
+  output = @member.broadcast(value) catch _ { return }
+  @reports += output.misbehavior
+}
+
+pub fn Observer.receive(edit self, from: Int, message: Message<Int>) {
+  output = @member.receive(from, message) catch _ { return }
+  @reports += output.misbehavior
+}

@@ -13,3 +13,11 @@ test "the network that's proved about delivers a broadcast to each honest member
   expect receipts.map(receipt => (receipt.member, receipt.delivery.value)).sorted()
     == [(0, 42), (1, 42), (2, 42)]
 }
+
+test "the observer that's proved about keeps its report of a misquote" {
+  var observer = Observer.new(Group.new(4, 1), 0)
+  echo = Message<Int> { id: BroadcastId { sender: 0, sequence: 0 }, round: :echo, value: 7 }
+  observer.broadcast(42)
+  for _ in 0..2 { observer.receive(3, echo) }
+  expect observer.reports == [Misbehavior { member: 3, message: echo, offense: :misquote(42) }]
+}
