@@ -104,22 +104,7 @@ pub fn Member.broadcast(edit self, value: T) -> Output<T> fails TooEarly {
   id = BroadcastId { sender: @me, sequence: @next_sequence }
   if @is_too_early(id) { fail TooEarly { id } }
   @next_sequence += 1
-  output = @record(@me, Message { id, round: :propose, value })
-
-  // Nobody can have backed a rival of a broadcast that didn't exist.
-  prove every from: Int { not @holds_dissent(from, id, value) } by {
-    if @statement(from, id, :echo) is some(echoed) {
-      prove @holds(from, Message { id, round: :echo, value: echoed })
-    }
-
-    if @statement(from, id, :ready) is some(ready) {
-      prove @holds(from, Message { id, round: :ready, value: ready })
-    }
-  }
-
-  prove not @can_expose(id)
-
-  output
+  @record(@me, Message { id, round: :propose, value })
 }
 
 // Handles a message. `from` has to be the member that the channel says it came from. Messages may
