@@ -304,6 +304,7 @@ fn Member.record(edit self, from: Int, message: Message<T>) -> Output<T> {
 // The misquotes that a message shows, now that it's on record. A vote can only show itself, and a
 // proposal shows those of its sender's votes that came before it.
 fn Member.misquotes_shown_by(self, from: Int, message: Message<T>) -> List<Misbehavior<T>> {
+  proved require @instances.has(message.id)
   claim are_in_order_about(result, message.id)
   claim every report: Misbehavior<T> {
     result.has(report) == (@has_seen_misquote(report) and rests_on(report, from, message))
@@ -312,12 +313,13 @@ fn Member.misquotes_shown_by(self, from: Int, message: Message<T>) -> List<Misbe
   // A vote in a third member's broadcast may just repeat what that member told the voter.
   id = message.id
   if from == @me or (id.sender != from and id.sender != @me) { return [] }
-  proposed = @statement(id.sender, id, :propose) else return []
+  instance = @instances[id]
+  proposed = instance.statement(id.sender, :propose) else return []
 
   var reports = List<Misbehavior<T>>()
   for round in [Round.echo, :ready] {
     if message.round != :propose and message.round != round { continue }
-    if @statement(from, id, round) is some(value) and value != proposed {
+    if instance.statement(from, round) is some(value) and value != proposed {
       vote = Message<T> { id, round, value }
       reports.push(Misbehavior { member: from, message: vote, offense: :misquote(proposed) })
     }
