@@ -63,11 +63,13 @@ A member can't be saved, and one that's made anew after a restart counts as a fa
 | `equivocation` | proposed one value to the observer, and must have proposed another to someone else. The report lists the other values that members back, some of which liars may have made up |
 | `impersonation` | proposed a value for another member's broadcast |
 | `no_such_broadcast` | named a broadcast that can't exist |
-| `misquote` | echoed, or was ready with, another value than the proposal that the observer holds, in its own broadcast or the observer's. The report's message is that vote, and the offense holds the value that was proposed |
+| `misquote` | echoed, or was ready with, another value than the proposal that the observer holds, where the broadcast's sender is either that member or the observer. The report's message is that vote, and the offense holds the value that was proposed |
 
 A misquote is reported once, by the first call that leaves the observer with both the vote and the proposal, even after delivery, for as long as the broadcast is remembered. It still counts as its author's vote. Only a first value in a round can be a misquote, and a second is just a contradiction. One call can make up to three reports, in this order: a misquoting echo, a misquoting ready, an equivocation.
 
-A member never reports itself, and not every lie is reported. A false echo or ready isn't, unless it's a misquote, or its author gives a second value in that round. Nor is an equivocation by a sender that proposed nothing to the observer.
+A member never reports itself, however many others lie.
+
+Not every lie is reported. A false echo or ready isn't, unless it's a misquote, or its author gives a second value in that round. Nor is an equivocation by a sender that proposed nothing to the observer.
 
 ## What's proved
 proved.stet runs real members in a network where liars send anything, and honest messages are delayed, repeated or lost. For a group of any size, with no more liars than it states:

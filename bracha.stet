@@ -177,8 +177,8 @@ pub fn Member.receive(edit self, from: Int, message: Message<T>) -> Output<T>
   // and by no other.
   claim if succeeds { @has_reported_misquotes(result.misbehavior, old self) }
 
-  // An equivocation is reported by the first call that leaves it with the sender's proposal and
-  // too many votes for anything else, and by no later one. That leaves out its own broadcasts.
+  // Another member's equivocation is reported by the first call that leaves this one with the
+  // proposal and too many votes for anything else, and by no later one.
   claim if succeeds {
     exposes(result.misbehavior, id) == (@can_expose(id) and not (old self).can_expose(id))
   }
