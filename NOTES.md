@@ -4,7 +4,7 @@
 None.
 
 ## Rules that must always hold
-Rules 1 to 4 suppose that no more members are faulty than the group states. Rule 3 also supposes that the channels do what README.md asks of them.
+Rules 1 to 4 and 11 suppose that no more members are faulty than the group states. Rules 3 and 11 also suppose that the channels do what README.md asks of them.
 
 1. No two honest members deliver different values for one broadcast.
 2. What's delivered in an honest member's name is what that member broadcast.
@@ -15,6 +15,10 @@ Rules 1 to 4 suppose that no more members are faulty than the group states. Rule
 7. A group that's too small for its stated number of faults is refused.
 8. Every misquote that a member has on record has been reported, exactly once.
 9. No member reports itself, however many are faulty.
+10. A member that's restored with every entry whose output was acted on is still honest. It never contradicts itself or reuses a broadcast's number, however often members restart, even all at once.
+11. However many messages were lost, honest members that keep catching up, and keep their past deliveries, all deliver every honest member's broadcast, and any that one of them delivered.
+12. A restored member answers every later call exactly as the original would have.
+13. No stored data makes reading or restoring it panic.
 
 ## Other rules
 - A member is ready with a value once more than (size + faults) / 2 members have echoed it, or more than `faults` are ready with it. It delivers once more than 2 * faults are ready.
@@ -25,3 +29,7 @@ Rules 1 to 4 suppose that no more members are faulty than the group states. Rule
 - A message from a member to itself is ignored, since it was counted when it was made.
 - A `from` or a `me` outside the group fails with `NotAMember`, and isn't reported as misbehavior.
 - If a faulty sender never completes one broadcast, its later ones are never delivered. Other senders aren't held up.
+- Restoring names the first fault that it finds. It looks at `me`, then the snapshot's group, member and contents, and then each entry's member, number and effect.
+- An entry that the snapshot covers is skipped wherever it is in the list, unless it's another member's. One that's numbered below 1 is out of turn.
+- A snapshot is also damaged if the protocol can't lead to it, as when its member is ready without cause. So is a snapshot or an entry that counts past 2^62, which no member lives to reach.
+- A position that's ahead of the member isn't reported, and nor is one that's refused.
