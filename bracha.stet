@@ -21,6 +21,7 @@ pub type Message<T: Owned> = messages.Message<T>
 pub type Delivery<T: Owned> = messages.Delivery<T>
 pub type Offense<T: Owned> = messages.Offense<T>
 pub type Misbehavior<T: Owned> = messages.Misbehavior<T>
+pub type Entry<T: Owned> = messages.Entry<T>
 pub type Output<T: Owned> = messages.Output<T>
 
 // A member's number was outside the group.
@@ -49,10 +50,13 @@ pub type Member<T: Key + Copy + Owned> {
   pub readonly next_sequence: Int,
   // How many of each sender's broadcasts have been delivered.
   pub readonly delivered: List<Int>,
+  // The number of its latest journal entry, or 0 if it has made none.
+  pub readonly last_entry: Int = 0,
   instances: Map<BroadcastId, Instance<T>>,
 }
   claim @group.has(@me) and @delivered.size == @group.size
   claim @delivered[@me] <= @next_sequence and every count in @delivered { count >= 0 }
+  claim @last_entry >= 0
   claim every id, instance in @instances {
     instance.group == @group
       and instance.me == @me
@@ -269,6 +273,9 @@ fn Member.record(edit self, from: Int, message: Message<T>) -> Output<T> {
     every reply in result.messages { reply.round != :propose }
   }
 
+  @last_entry += 1
+  entry = Entry { member: @me, number: @last_entry, from, message }
+
   id = message.id
   edit instance = @instances.get_or_insert_by(id, () => Instance.new(@group, @me, id.sender))
   was_exposed = instance.shows_equivocation()
@@ -276,7 +283,7 @@ fn Member.record(edit self, from: Int, message: Message<T>) -> Output<T> {
 
   // This member's own proposal has to be sent too.
   if from == @me { rounds.insert(0, :propose) }
-  var output = Output { messages: rounds.map(round => Message { ..message, round }) }
+  var output = Output { entry, messages: rounds.map(round => Message { ..message, round }) }
   equivocation = if was_exposed { none } else { equivocation_in(instance, id) }
 
   prove every round in rounds { (old self).statement(@me, id, round) is none }

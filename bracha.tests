@@ -5,26 +5,40 @@ fn message(round: Round, sender: Int, sequence: Int, value: Str) -> Message<Text
   Message { id: BroadcastId { sender, sequence }, round, value }
 }
 
+// Receives a message that has to go on record, in the member's next entry. Returns the rest of the
+// output.
+fn Member.receive_new(edit self, from: Int, message: Message<T>) -> Output<T> {
+  number = @last_entry + 1
+  output = @receive(from, message)
+  expect output.entry == Entry { member: @me, number, from, message }
+  Output { ..output, entry: none }
+}
+
 // Has members 1 and 2 say that they're ready, which is enough for member 0 to accept the value.
 // Returns the values that it then delivers.
 fn settle(edit member: Member<Text>, sender: Int, sequence: Int, value: Str) -> List<Text> {
   ready = message(:ready, sender, sequence, value)
-  expect member.receive(1, ready) == Output {}
+  expect member.receive_new(1, ready) == Output {}
   member.receive(2, ready).deliveries.map(delivery => delivery.value)
 }
 
 test "a broadcast is proposed, echoed, confirmed and delivered" {
   var member = new_member()
+  proposal = message(:propose, 0, 0, "tea")
   echo = message(:echo, 0, 0, "tea")
   ready = message(:ready, 0, 0, "tea")
 
-  expect member.broadcast("tea") == Output { messages: [message(:propose, 0, 0, "tea"), echo] }
-  expect member.receive(1, echo) == Output {}
-  expect member.receive(2, echo) == Output { messages: [ready] }
-  expect member.receive(1, ready) == Output {}
-  expect member.receive(2, ready)
+  expect member.broadcast("tea") == Output {
+    entry: Entry { member: 0, number: 1, from: 0, message: proposal },
+    messages: [proposal, echo],
+  }
+
+  expect member.receive_new(1, echo) == Output {}
+  expect member.receive_new(2, echo) == Output { messages: [ready] }
+  expect member.receive_new(1, ready) == Output {}
+  expect member.receive_new(2, ready)
     == Output { deliveries: [Delivery { id: ready.id, value: "tea" }] }
-  expect member.receive(3, ready) == Output {}
+  expect member.receive_new(3, ready) == Output {}
 }
 
 test "a member that's alone delivers its broadcasts at once" {
@@ -54,7 +68,8 @@ test "all the broadcasts that waited for an earlier one are delivered with it" {
 test "a member that repeats itself counts once" {
   var member = new_member()
   round = each(Round.echo, Round.ready)
-  for _ in 0..5 {
+  expect member.receive_new(3, message(round, 1, 0, "tea")) == Output {}
+  for _ in 0..4 {
     expect member.receive(3, message(round, 1, 0, "tea")) == Output {}
   }
 }
@@ -62,7 +77,7 @@ test "a member that repeats itself counts once" {
 test "a member's own messages may come back to it" {
   var member = new_member()
   for sent in member.broadcast("tea").messages { expect member.receive(0, sent) == Output {} }
-  expect member.receive(1, message(:echo, 0, 0, "tea")) == Output {}
+  expect member.receive_new(1, message(:echo, 0, 0, "tea")) == Output {}
 }
 
 test "a number outside the group is refused" {
@@ -94,7 +109,7 @@ test "a refusal names the broadcast's sender, and not the member that the messag
 test "the default window has room for 64 of each sender's broadcasts, and no more" {
   var member = Member<Text>.new(Group.new(4, 1), 0)
   for sequence in 0..64 {
-    expect member.receive(1, message(:propose, 1, sequence, "tea"))
+    expect member.receive_new(1, message(:propose, 1, sequence, "tea"))
       == Output { messages: [message(:echo, 1, sequence, "tea")] }
     expect member.broadcast("tea").messages[0] == message(:propose, 0, sequence, "tea")
   }
@@ -118,7 +133,10 @@ test "old broadcasts are forgotten, and can't be started again" {
   expect member.instances.size == 2
 
   expect member.receive(3, message(:propose, 3, 997, "coffee")) == Output {}
-  expect settle(edit member, 3, 997, "coffee") == []
+  for from in [1, 2] {
+    expect member.receive(from, message(:ready, 3, 997, "coffee")) == Output {}
+  }
+
   expect member.instances.size == 2
 }
 
@@ -166,8 +184,8 @@ test "a contradiction is still noticed after the broadcast is delivered" {
 
 test "echoing one value and being ready with another is no contradiction" {
   var member = new_member()
-  expect member.receive(1, message(:echo, 3, 0, "tea")) == Output {}
-  expect member.receive(1, message(:ready, 3, 0, "coffee")) == Output {}
+  expect member.receive_new(1, message(:echo, 3, 0, "tea")) == Output {}
+  expect member.receive_new(1, message(:ready, 3, 0, "coffee")) == Output {}
 }
 
 test "a proposal in another member's name is reported, and doesn't take the real one's place" {
@@ -195,15 +213,15 @@ test "a sender that told the others something else is reported once, when that's
   _ = member.receive(liar, proposal)
 
   // This many echoes could all be lies.
-  for from in 1..=faults { expect member.receive(from, echo) == Output {} }
-  expect member.receive(faults + 1, echo) == report(liar, proposal, :equivocation(["tea"]))
-  expect member.receive(faults + 2, echo) == Output {}
+  for from in 1..=faults { expect member.receive_new(from, echo) == Output {} }
+  expect member.receive_new(faults + 1, echo) == report(liar, proposal, :equivocation(["tea"]))
+  expect member.receive_new(faults + 2, echo) == Output {}
 }
 
 test "a sender is also caught if its proposal arrives after the echoes" {
   var member = new_member()
   for from in [1, 2] {
-    expect member.receive(from, message(:echo, 3, 0, "tea")) == Output {}
+    expect member.receive_new(from, message(:echo, 3, 0, "tea")) == Output {}
   }
 
   proposal = message(:propose, 3, 0, "coffee")
@@ -215,10 +233,10 @@ test "a sender that tells each member something different is caught" {
   var member = new_member()
   proposal = message(:propose, 3, 0, "coffee")
   _ = member.receive(3, proposal)
-  expect member.receive(1, message(:echo, 3, 0, "tea")) == Output {}
+  expect member.receive_new(1, message(:echo, 3, 0, "tea")) == Output {}
 
   // One of these two echoes could be a lie, but not both.
-  expect member.receive(2, message(:echo, 3, 0, "milk"))
+  expect member.receive_new(2, message(:echo, 3, 0, "milk"))
     == report(3, proposal, :equivocation(["tea", "milk"]))
 }
 
@@ -227,7 +245,7 @@ test "a sender is caught by the time that another value than its proposal is del
   proposal = message(:propose, 3, 0, "coffee")
   _ = member.receive(3, proposal)
   ready = message(:ready, 3, 0, "tea")
-  expect member.receive(1, ready) == Output {}
+  expect member.receive_new(1, ready) == Output {}
 
   // The echoes may not arrive until the broadcast is forgotten.
   output = member.receive(2, ready)
@@ -254,25 +272,25 @@ test "a sender that misquotes its own proposal is reported, once in each round" 
   expect member.receive(3, message(:propose, 3, 0, "tea")).misbehavior == []
 
   echo = message(:echo, 3, 0, "coffee")
-  expect member.receive(3, echo) == report(3, echo, :misquote("tea"))
+  expect member.receive_new(3, echo) == report(3, echo, :misquote("tea"))
   expect member.receive(3, echo) == Output {}
 
   second_echo = message(:echo, 3, 0, "milk")
   expect member.receive(3, second_echo) == report(3, second_echo, :contradiction("coffee"))
 
   ready = message(:ready, 3, 0, "milk")
-  expect member.receive(3, ready) == report(3, ready, :misquote("tea"))
+  expect member.receive_new(3, ready) == report(3, ready, :misquote("tea"))
 }
 
 test "a late proposal shows up its sender's echo, its ready and its equivocation, in that order" {
   var member = new_member()
   (echo, ready) = (message(:echo, 3, 0, "coffee"), message(:ready, 3, 0, "milk"))
-  expect member.receive(3, ready) == Output {}
-  expect member.receive(3, echo) == Output {}
-  expect member.receive(1, echo) == Output {}
+  expect member.receive_new(3, ready) == Output {}
+  expect member.receive_new(3, echo) == Output {}
+  expect member.receive_new(1, echo) == Output {}
 
   proposal = message(:propose, 3, 0, "tea")
-  expect member.receive(3, proposal) == Output {
+  expect member.receive_new(3, proposal) == Output {
     messages: [message(:echo, 3, 0, "tea")],
     misbehavior: [
       misquote(3, echo, "tea"),
@@ -286,16 +304,16 @@ test "a misquote still counts as a vote, and those who echo the same aren't blam
   var member = new_member()
   (proposal, echo) = (message(:propose, 3, 0, "tea"), message(:echo, 3, 0, "coffee"))
   expect member.receive(3, proposal).misbehavior == []
-  expect member.receive(3, echo) == report(3, echo, :misquote("tea"))
-  expect member.receive(1, echo) == report(3, proposal, :equivocation(["coffee"]))
-  expect member.receive(2, echo) == Output { messages: [message(:ready, 3, 0, "coffee")] }
+  expect member.receive_new(3, echo) == report(3, echo, :misquote("tea"))
+  expect member.receive_new(1, echo) == report(3, proposal, :equivocation(["coffee"]))
+  expect member.receive_new(2, echo) == Output { messages: [message(:ready, 3, 0, "coffee")] }
 }
 
 test "a false vote that follows a true one is a contradiction, and no misquote" {
   var member = new_member()
   round = each(Round.echo, Round.ready)
   _ = member.receive(3, message(:propose, 3, 0, "tea"))
-  expect member.receive(3, message(round, 3, 0, "tea")) == Output {}
+  expect member.receive_new(3, message(round, 3, 0, "tea")) == Output {}
 
   second = message(round, 3, 0, "coffee")
   expect member.receive(3, second) == report(3, second, :contradiction("tea"))
@@ -304,7 +322,7 @@ test "a false vote that follows a true one is a contradiction, and no misquote" 
 test "a proposal that arrives after the delivery still shows up a misquote" {
   var member = new_member()
   echo = message(:echo, 3, 0, "coffee")
-  expect member.receive(3, echo) == Output {}
+  expect member.receive_new(3, echo) == Output {}
   expect settle(edit member, 3, 0, "tea") == ["tea"]
   expect member.receive(3, message(:propose, 3, 0, "tea")).misbehavior == [misquote(3, echo, "tea")]
 }
@@ -327,10 +345,10 @@ test "a member that misquotes the observer is reported, before delivery and afte
   var member = new_member()
   (echo, ready) = (message(:echo, 0, 0, "coffee"), message(:ready, 0, 0, "coffee"))
   expect member.broadcast("tea").misbehavior == []
-  expect member.receive(3, echo) == report(3, echo, :misquote("tea"))
+  expect member.receive_new(3, echo) == report(3, echo, :misquote("tea"))
 
   back_own_broadcast(edit member, 0, "tea")
-  expect member.receive(3, ready) == report(3, ready, :misquote("tea"))
+  expect member.receive_new(3, ready) == report(3, ready, :misquote("tea"))
   for vote in [echo, ready] { expect member.receive(3, vote) == Output {} }
 }
 
@@ -338,7 +356,7 @@ test "in a group with no faults, a member that's misquoted blames the liar and n
   var member = Member<Text>.new(Group.new(3, 0), 0)
   echo = message(:echo, 0, 0, "coffee")
   expect member.broadcast("tea").misbehavior == []
-  expect member.receive(2, echo) == report(2, echo, :misquote("tea"))
+  expect member.receive_new(2, echo) == report(2, echo, :misquote("tea"))
 }
 
 test "a misquote is reported until its broadcast is forgotten" {
@@ -350,15 +368,15 @@ test "a misquote is reported until its broadcast is forgotten" {
 
   expect member.receive(3, message(:echo, 0, 0, "coffee")) == Output {}
   echo = message(:echo, 0, 1, "coffee")
-  expect member.receive(3, echo) == report(3, echo, :misquote("milk"))
+  expect member.receive_new(3, echo) == report(3, echo, :misquote("milk"))
 }
 
 test "a member that too many liars turn against its own proposal doesn't report itself" {
   var member = new_member()
   ready = message(:ready, 0, 0, "coffee")
   _ = member.broadcast("tea")
-  expect member.receive(1, ready) == report(1, ready, :misquote("tea"))
-  expect member.receive(2, ready) == Output {
+  expect member.receive_new(1, ready) == report(1, ready, :misquote("tea"))
+  expect member.receive_new(2, ready) == Output {
     messages: [ready],
     deliveries: [Delivery { id: ready.id, value: "coffee" }],
     misbehavior: [misquote(2, ready, "tea")],

@@ -37,8 +37,17 @@ pub type Offense<T: Owned> =
 // anyone but its observer.
 pub data Misbehavior<T: Owned> { member: Int, message: Message<T>, offense: Offense<T> }
 
-// What a call leaves for its caller to do. Each message goes to every other member.
+// One change to a member, for its journal: it put this message on record. If that's from the member
+// itself, it started a broadcast. Each member numbers its entries from 1.
+pub data Entry<T: Owned> { member: Int, number: Int, from: Int, message: Message<T> }
+
+pub Entry<T: Owned + Json> is Json { is_saved = true }
+pub Entry<T: Owned + Bytes<For>> is Bytes
+
+// What a call leaves for its caller to do. The entry has to be stored before the rest is acted on.
+// Each message goes to every other member.
 pub data Output<T: Owned> {
+  entry: Entry<T>? = none,
   messages: List<Message<T>> = [],
   deliveries: List<Delivery<T>> = [],
   misbehavior: List<Misbehavior<T>> = [],

@@ -1,7 +1,8 @@
 // Compares a Member with a plain model, which keeps one list of all that has been said. The
 // messages are arbitrary, so this also covers groups that have more liars than they state.
 import bracha {
-  BroadcastId, Delivery, Group, Member, Message, Misbehavior, Offense, Output, Round, TooEarly,
+  BroadcastId, Delivery, Entry, Group, Member, Message, Misbehavior, Offense, Output, Round,
+  TooEarly,
 }
 import random
 
@@ -46,7 +47,7 @@ fn Model.broadcast(edit self, value: Int) -> Output<Int>? {
   proposal = Message { id, round: :propose, value }
   @said.push(Statement { from: 0, message: proposal })
   output = @react(id)
-  Output { ..output, messages: [proposal] + output.messages }
+  Output { ..output, entry: @entry_for(0, proposal), messages: [proposal] + output.messages }
 }
 
 fn Model.receive(edit self, from: Int, message: Message<Int>) -> Output<Int>? {
@@ -70,7 +71,14 @@ fn Model.receive(edit self, from: Int, message: Message<Int>) -> Output<Int>? {
   }
 
   @said.push(Statement { from, message })
-  @react(id)
+  output = @react(id)
+  Output { ..output, entry: @entry_for(from, message) }
+}
+
+// There's an entry for each of its own broadcasts, and for each message of another's on record.
+fn Model.entry_for(self, from: Int, message: Message<Int>) -> Entry<Int> {
+  number = @said.count(said => said.from != 0 or said.message.round == :propose)
+  Entry { member: 0, number, from, message }
 }
 
 fn blame(member: Int, message: Message<Int>, offense: Offense<Int>) -> Output<Int> {

@@ -1,5 +1,5 @@
 // Messages have to cross a real channel, with a payload of the user's own.
-import bracha { BroadcastId, Group, Member, Message }
+import bracha { BroadcastId, Entry, Group, Member, Message }
 import bytes { Bytes }
 import json { Json }
 
@@ -8,6 +8,11 @@ data Payment is Json, Bytes { payee: Text, cents: Int }
 test "any message reads back from bytes and from JSON" (message: Message<Payment>) {
   expect bytes.try_decode<Message<Payment>>(bytes.encode(message)) == message
   expect json.try_decode<Message<Payment>>(json.encode(message)) == message
+}
+
+test "any journal entry reads back from bytes and from JSON" (entry: Entry<Payment>) {
+  expect bytes.try_decode<Entry<Payment>>(bytes.encode(entry)) == entry
+  expect json.try_decode<Entry<Payment>>(json.encode(entry)) == entry
 }
 
 test "a proposal's JSON" {
