@@ -5,13 +5,14 @@
 
 pub module
 
-part proofs/member
+part restoring, proofs/member
 
 must only panic explicitly
 
 import ./group
 import ./instance { Instance }
 import ./messages
+import ./snapshot
 
 pub type Group = group.Group
 pub type GroupError = group.GroupError
@@ -23,6 +24,9 @@ pub type Offense<T: Owned> = messages.Offense<T>
 pub type Misbehavior<T: Owned> = messages.Misbehavior<T>
 pub type Entry<T: Owned> = messages.Entry<T>
 pub type Output<T: Owned> = messages.Output<T>
+pub type Snapshot<T: Owned> = snapshot.Snapshot<T>
+pub type SavedBroadcast<T: Owned> = snapshot.SavedBroadcast<T>
+pub type Votes<T: Owned> = snapshot.Votes<T>
 
 // A member's number was outside the group.
 pub data NotAMember { member: Int }

@@ -1,7 +1,8 @@
 // One member's part in one broadcast. These are the rules of Bracha's protocol.
 
 import ./group { Group }
-import ./messages { Round }
+import ./messages { BroadcastId, Round }
+import ./snapshot { SavedBroadcast }
 import ./tally { Tally }
 
 // It holds what each member has said, including this one, which is `me`.
@@ -49,6 +50,28 @@ pub fn Instance.new(group: Group, me: Int, sender: Int) -> Instance<T> {
   }
 }
 
+pub fn Instance.save(self, id: BroadcastId) -> SavedBroadcast<T> {
+  SavedBroadcast { id, echoes: @echoes.save(), readies: @readies.save() }
+}
+
+// Returns none if this member couldn't have saved these votes.
+pub fn Instance.restore(group: Group, me: Int, saved: SavedBroadcast<T>) -> Instance<T>? {
+  require group.has(me) and group.has(saved.id.sender)
+
+  echoes = try Tally.restore(group.size, saved.echoes)
+  readies = try Tally.restore(group.size, saved.readies)
+  has_kept_rules = if readies.vote_of(me) is some(value) {
+    echoes.support(value) >= group.echo_quorum() or readies.support(value) > group.join_quorum()
+  } else {
+    not echoes.reaches(group.echo_quorum()) and not readies.reaches(group.join_quorum())
+  }
+
+  if not has_kept_rules { return none }
+  proposal: T? = echoes.vote_of(me)
+  dissenters = if proposal is some(told) { count_dissenters(echoes, readies, told) } else { 0 }
+  Instance { group, me, sender: saved.id.sender, proposal, echoes, readies, dissenters }
+}
+
 // The value that a member gave in a round, if it has been heard from.
 pub fn Instance.statement(self, member: Int, round: Round) -> read T? {
   match round {
@@ -94,7 +117,7 @@ pub fn Instance.hear(edit self, member: Int, round: Round, value: T) -> List<Rou
   var replies = List<Round>()
   match round {
     :propose => {
-      @dissenters = @count_dissenters(value)
+      @dissenters = count_dissenters(@echoes, @readies, value)
       @proposal = value
       @echoes.add(@me, value)
       replies.push(:echo)
@@ -198,12 +221,12 @@ proof fn dissent_after_vote<T: Key + Copy + Owned>(
   )
 }
 
-fn Instance.count_dissenters(self, told: T) -> Size {
-  claim result == dissent(@echoes, @readies, told)
+fn count_dissenters<T: Key + Copy + Owned>(echoes: Tally<T>, readies: Tally<T>, told: T) -> Size {
+  claim result == dissent(echoes, readies, told)
 
   var count: Size = 0
-  for member in 0..@group.size {
-    if @echoes.opposes(member, told) or @readies.opposes(member, told) { count += 1 }
+  for member in 0..echoes.group_size {
+    if echoes.opposes(member, told) or readies.opposes(member, told) { count += 1 }
   }
 
   count

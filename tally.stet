@@ -1,5 +1,7 @@
 // The votes in one round of one broadcast.
 
+import ./snapshot { Votes }
+
 // A value is stored once, however many members support it.
 type Candidate<T: Key + Copy + Owned> { value: T, supporters: Size }
 
@@ -41,6 +43,11 @@ pub fn Tally.support(self, value: T) -> Size {
   @candidates.first_where(candidate => candidate.value == value)?.supporters else 0
 }
 
+// Whether any value has this many supporters.
+pub fn Tally.reaches(self, quorum: Size) -> Bool {
+  @candidates.any(candidate => candidate.supporters >= quorum)
+}
+
 // The values that members have voted for.
 pub fn Tally.values(self) -> List<T> {
   claim every member: Int {
@@ -77,4 +84,20 @@ pub fn Tally.add(edit self, member: Int, value: T) {
       voter => (old @choices).get(voter) == at,
     )
   }
+}
+
+pub fn Tally.save(self) -> Votes<T> { Votes { values: @values(), choices: @choices } }
+
+// Returns none if no tally could have saved these votes.
+pub fn Tally.restore(group_size: Size, votes: Votes<T>) -> Tally<T>? {
+  Votes { values, choices } = votes
+  if values.size > choices.size or Set.of(values).size != values.size { return none }
+
+  var candidates = values.map(value => Candidate { value, supporters: 0 })
+  for member, choice in choices {
+    if not (0 <= member < group_size) or choice >= candidates.size { return none }
+    candidates[choice].supporters += 1
+  }
+
+  Tally { group_size, candidates, choices }
 }

@@ -151,6 +151,9 @@ test "a member answers as the model does" (
   var member = Member<Int>.new(Group.new(size, faults, window), 0)
   var model = Model { size, faults, window }, rng = random.new(seed)
   for _ in 0..400 {
+    // The model knows nothing of restarts, so they mustn't make any difference.
+    if rng.below(20) == 0 { member = Member.restore(member.group, 0, member.snapshot()) }
+
     // Most messages back one value and name one of two senders, so that quorums do form.
     value = if rng.below(5) == 0 { 1 + rng.below(value_count - 1) } else { 0 }
     if rng.below(20) == 0 {

@@ -1,0 +1,79 @@
+// Saving a member, and bringing it back after a restart.
+
+part of bracha
+
+// At a billion entries a second, it would take 146 years to count this far. So a stored count
+// that's any higher is damaged, and it could overflow if it were accepted.
+const max_count = 1 << 62
+
+pub type RestoreError =
+  // The snapshot has another size, number of faults or window.
+  | other_group
+  // The snapshot is another member's.
+  | other_member
+  // No member could have given the snapshot.
+  | damaged
+
+RestoreError is Shown {
+  fn text(self) -> Text {
+    match self {
+      :other_group => "the snapshot has another size, number of faults or window"
+      :other_member => "the stored data is another member's"
+      :damaged => "the stored data is damaged"
+    }
+  }
+}
+
+// This member's whole state, which covers all of its journal entries so far.
+pub fn Member.snapshot(self) -> Snapshot<T> {
+  Snapshot {
+    size: @group.size,
+    faults: @group.faults,
+    window: @group.window,
+    member: @me,
+    last_entry: @last_entry,
+    next_sequence: @next_sequence,
+    delivered: @delivered,
+    broadcasts: @instances.map((id, instance) => instance.save(id)),
+  }
+}
+
+// Brings a member back as it was when it gave a snapshot.
+pub fn Member.restore(group: Group, me: Int, snapshot: Snapshot<T>) -> Member<T>
+    fails NotAMember | RestoreError {
+  if not group.has(me) { fail NotAMember { member: me } }
+  if snapshot.size != group.size
+      or snapshot.faults != group.faults
+      or snapshot.window != group.window {
+    fail RestoreError.other_group
+  }
+
+  if snapshot.member != me { fail RestoreError.other_member }
+  Member.from_snapshot(group, me, snapshot) else fail RestoreError.damaged
+}
+
+// Returns none if the member would break its type's claims, which include the limit on state.
+fn Member.from_snapshot(group: Group, me: Int, snapshot: Snapshot<T>) -> Member<T>? {
+  require group.has(me)
+
+  Snapshot { last_entry, next_sequence, delivered, .. } = snapshot
+  if not (is_count(last_entry) and is_count(next_sequence) and delivered.all(is_count)) {
+    return none
+  }
+
+  if delivered.size != group.size or not (0 <= next_sequence - delivered[me] <= group.window) {
+    return none
+  }
+
+  var member = Member<T> { group, me, next_sequence, delivered, last_entry, instances: Map() }
+  for saved in snapshot.broadcasts {
+    id = saved.id
+    if not member.may_exist(id) or member.instances.has(id) { return none }
+    if member.is_too_early(id) or member.has_forgotten(id) { return none }
+    member.instances[id] = try Instance.restore(group, me, saved)
+  }
+
+  member
+}
+
+fn is_count(number: Int) -> Bool { 0 <= number <= max_count }
