@@ -9,9 +9,11 @@ const max_count = 1 << 62
 pub type RestoreError =
   // The snapshot has another size, number of faults or window.
   | other_group
-  // The snapshot is another member's.
+  // The snapshot or an entry is another member's.
   | other_member
-  // No member could have given the snapshot.
+  // The entries have a gap or a repeat where this number should be.
+  | out_of_turn(due: Int)
+  // No member could have given the snapshot, or an entry in turn wouldn't change the member.
   | damaged
 
 RestoreError is Shown {
@@ -19,9 +21,18 @@ RestoreError is Shown {
     match self {
       :other_group => "the snapshot has another size, number of faults or window"
       :other_member => "the stored data is another member's"
+      :out_of_turn(due) => "entry {due} was due next in the journal"
       :damaged => "the stored data is damaged"
     }
   }
+}
+
+// A member, and the deliveries and reports of the entries that were applied to it. The calls that
+// made those entries returned them too, but a crash may have kept their user from acting on them.
+pub data Restored<T: Key + Copy + Owned> {
+  member: Member<T>,
+  deliveries: List<Delivery<T>> = [],
+  misbehavior: List<Misbehavior<T>> = [],
 }
 
 // This member's whole state, which covers all of its journal entries so far.
@@ -38,9 +49,14 @@ pub fn Member.snapshot(self) -> Snapshot<T> {
   }
 }
 
-// Brings a member back as it was when it gave a snapshot.
-pub fn Member.restore(group: Group, me: Int, snapshot: Snapshot<T>) -> Member<T>
-    fails NotAMember | RestoreError {
+// Brings a member back as it was after its last entry. Those that the snapshot covers are skipped,
+// and the rest have to follow on from it.
+pub fn Member.restore(
+  group: Group,
+  me: Int,
+  snapshot: Snapshot<T>,
+  entries: [Entry<T>],
+) -> Restored<T> fails NotAMember | RestoreError {
   if not group.has(me) { fail NotAMember { member: me } }
   if snapshot.size != group.size
       or snapshot.faults != group.faults
@@ -49,7 +65,33 @@ pub fn Member.restore(group: Group, me: Int, snapshot: Snapshot<T>) -> Member<T>
   }
 
   if snapshot.member != me { fail RestoreError.other_member }
-  Member.from_snapshot(group, me, snapshot) else fail RestoreError.damaged
+  member = Member.from_snapshot(group, me, snapshot) else fail RestoreError.damaged
+
+  var restored = Restored { member }
+  for entry in entries {
+    if entry.member != me { fail RestoreError.other_member }
+    if 1 <= entry.number <= snapshot.last_entry { continue }
+    due = restored.member.last_entry + 1
+    if entry.number != due { fail RestoreError.out_of_turn(due) }
+
+    output = restored.member.replay(entry) else fail RestoreError.damaged
+    restored.deliveries += output.deliveries
+    restored.misbehavior += output.misbehavior
+  }
+
+  restored
+}
+
+// Makes the call that made an entry. Returns none if that doesn't make the same entry again.
+fn Member.replay(edit self, entry: Entry<T>) -> Output<T>? {
+  if not (is_count(entry.number) and is_count(entry.message.id.sequence)) { return none }
+  output = if entry.from == @me {
+    @broadcast(entry.message.value) catch _ { return none }
+  } else {
+    @receive(entry.from, entry.message) catch _ { return none }
+  }
+
+  if output.entry == entry { output } else { none }
 }
 
 // Returns none if the member would break its type's claims, which include the limit on state.

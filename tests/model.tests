@@ -2,7 +2,7 @@
 // messages are arbitrary, so this also covers groups that have more liars than they state.
 import bracha {
   BroadcastId, Delivery, Entry, Group, Member, Message, Misbehavior, Offense, Output, Round,
-  TooEarly,
+  Snapshot, TooEarly,
 }
 import random
 
@@ -137,6 +137,28 @@ fn Model.say_once(edit self, message: Message<Int>, edit output: Output<Int>) {
   output.messages.push(message)
 }
 
+// All that a member has saved, and what the calls that made entries have returned since its
+// snapshot.
+type Store {
+  snapshot: Snapshot<Int>,
+  entries: List<Entry<Int>> = [],
+  deliveries: List<Delivery<Int>> = [],
+  misbehavior: List<Misbehavior<Int>> = [],
+}
+
+fn Store.add(edit self, output: Output<Int>) {
+  @entries.push(output.entry else return)
+  @deliveries += output.deliveries
+  @misbehavior += output.misbehavior
+}
+
+fn Store.restart(self, edit member: Member<Int>) {
+  restored = Member.restore(member.group, 0, @snapshot, @entries)
+  expect restored.deliveries == @deliveries and restored.misbehavior == @misbehavior
+  expect restored.member.snapshot() == member.snapshot()
+  member = restored.member
+}
+
 type Faults = Size where it <= 4
 type Spares = Size where it <= 2
 type Window = Size where 1 <= it <= 2
@@ -150,14 +172,21 @@ test "a member answers as the model does" (
   size = max(3 * faults + 1 + spares, 2)
   var member = Member<Int>.new(Group.new(size, faults, window), 0)
   var model = Model { size, faults, window }, rng = random.new(seed)
+  var store = Store { snapshot: member.snapshot() }
   for _ in 0..400 {
     // The model knows nothing of restarts, so they mustn't make any difference.
-    if rng.below(20) == 0 { member = Member.restore(member.group, 0, member.snapshot()) }
+    if rng.below(40) == 0 {
+      store = Store { snapshot: member.snapshot(), entries: store.entries }
+    }
+
+    if rng.below(20) == 0 { store.restart(edit member) }
 
     // Most messages back one value and name one of two senders, so that quorums do form.
     value = if rng.below(5) == 0 { 1 + rng.below(value_count - 1) } else { 0 }
     if rng.below(20) == 0 {
-      expect (some(member.broadcast(value)) catch TooEarly(_) { none }) == model.broadcast(value)
+      answer = some(member.broadcast(value)) catch TooEarly(_) { none }
+      expect answer == model.broadcast(value)
+      if answer is some(output) { store.add(output) }
       continue
     }
 
@@ -166,7 +195,8 @@ test "a member answers as the model does" (
     id = BroadcastId { sender, sequence: model.next_delivery(sender).sequence + offset }
     (from, message) =
       (1 + rng.below(size - 1), Message { id, round: Round.all[rng.below(3)], value })
-    expect (some(member.receive(from, message)) catch TooEarly(_) { none })
-      == model.receive(from, message)
+    answer = some(member.receive(from, message)) catch TooEarly(_) { none }
+    expect answer == model.receive(from, message)
+    if answer is some(output) { store.add(output) }
   }
 }

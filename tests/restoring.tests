@@ -1,11 +1,14 @@
 // Members are saved and restored, from data that's sound and from data that isn't.
 import bracha {
-  BroadcastId, Group, Member, Misbehavior, NotAMember, Output, RestoreError, Round, Snapshot,
+  BroadcastId, Delivery, Entry, Group, Member, Misbehavior, NotAMember, Output, Restored,
+  RestoreError, Round, Snapshot,
 }
-import ./helpers { message, new_member }
+import bytes
+import json
+import ./helpers { message, new_member, tea_broadcast }
 
 fn restore(snapshot: Snapshot<Text>, window: Size = 64) -> Member<Text> {
-  Member.restore(Group.new(4, 1, window), 0, snapshot)
+  Member.restore(Group.new(4, 1, window), 0, snapshot, []).member
 }
 
 test "a restored member doesn't echo a second proposal" {
@@ -42,18 +45,16 @@ test "a snapshot holds a value once in each round, however many members back it"
 
 test "a snapshot only restores its own member" {
   (group, snapshot) = (Group.new(4, 1), new_member().snapshot())
-  expect Member.restore(group, 1, snapshot) fails RestoreError.other_member
+  expect Member.restore(group, 1, snapshot, []) fails RestoreError.other_member
 
   stranger = each(-1, 4)
-  expect Member.restore(group, stranger, Snapshot {
-    ..snapshot,
-    member: stranger,
-  }) fails NotAMember { member: stranger }
+  strange = Snapshot { ..snapshot, member: stranger }
+  expect Member.restore(group, stranger, strange, []) fails NotAMember { member: stranger }
 }
 
 test "a snapshot only restores in its own group" {
   group = each(Group.new(5, 1), Group.new(4, 0), Group.new(4, 1, window: 32))
-  expect Member.restore(group, 0, new_member().snapshot()) fails RestoreError.other_group
+  expect Member.restore(group, 0, new_member().snapshot(), []) fails RestoreError.other_group
 }
 
 // With a window of 2, it has delivered five of member 3's broadcasts, and holds numbers 3 to 6.
@@ -122,4 +123,129 @@ test "a snapshot is refused if it's beyond the limit on state, or breaks the pro
   var snapshot = full_snapshot()
   damage(edit snapshot, each(Damage.all))
   expect restore(snapshot, window: 2) fails RestoreError.damaged
+}
+
+const tea = Delivery<Text> { id: BroadcastId { sender: 0, sequence: 0 }, value: "tea" }
+
+fn replay(snapshot: Snapshot<Text>, entries: [Entry<Text>]) -> Restored<Text> {
+  Member.restore(Group.new(4, 1), 0, snapshot, entries)
+}
+
+test "only the calls that change a member make entries" {
+  outputs = tea_broadcast().outputs
+  expect outputs.map(output => output.entry?.number) == [1, 2, none, 3, none, 4, 5, 6]
+  expect outputs[3].misbehavior.map(report => report.offense) == [:misquote("tea")]
+  expect outputs[4].misbehavior.map(report => report.offense) == [:contradiction("coffee")]
+  expect outputs[7].deliveries == [tea]
+}
+
+test "a member is restored from either snapshot and its journal, as JSON or as bytes" {
+  run = tea_broadcast()
+  lie = message(:echo, 0, 0, "coffee")
+  is_halfway = each(false, true)
+  is_json = each(false, true)
+  snapshot = if is_halfway { run.halfway } else { run.at_start }
+  var restored = if is_json {
+    replay(
+      json.decode<Snapshot<Text>>(json.encode(snapshot)),
+      run.entries().map(entry => json.decode<Entry<Text>>(json.encode(entry))),
+    )
+  } else {
+    replay(
+      bytes.try_decode<Snapshot<Text>>(bytes.encode(snapshot)) else panic("unreadable"),
+      run.entries().filter_map(entry => bytes.try_decode<Entry<Text>>(bytes.encode(entry))),
+    )
+  }
+
+  expect restored.deliveries == [tea]
+  if is_halfway {
+    expect restored.misbehavior == []
+  } else {
+    expect restored.misbehavior
+      == [Misbehavior { member: 3, message: lie, offense: :misquote("tea") }]
+  }
+
+  expect restored.member.receive(3, lie) == Output {}
+  expect restored.member.broadcast("jam").entry
+    == Entry { member: 0, number: 7, from: 0, message: message(:propose, 0, 1, "jam") }
+}
+
+test "a journal doesn't restore another member, or in another group" {
+  run = tea_broadcast()
+  (snapshot, entries) = (run.at_start, run.entries())
+  expect Member.restore(Group.new(4, 1), 1, snapshot, entries) fails RestoreError.other_member
+  expect Member.restore(Group.new(4, 1, 32), 0, snapshot, entries) fails RestoreError.other_group
+}
+
+test "another member's entry is refused, even if its number is covered" {
+  run = tea_broadcast()
+  var entries = run.entries()
+  entries[each(0..6)].member = 1
+  expect replay(run.halfway, entries) fails RestoreError.other_member
+}
+
+fn numbered(numbers: [Int]) -> List<Entry<Text>> {
+  entries = tea_broadcast().entries()
+  numbers.map(number => entries[number - 1])
+}
+
+test "a gap or a repeat is refused, with the number that was due" {
+  run = tea_broadcast()
+  expect replay(run.at_start, numbered([1, 2, 4])) fails RestoreError.out_of_turn(3)
+  expect replay(run.at_start, numbered([1, 2, 2])) fails RestoreError.out_of_turn(3)
+  expect replay(run.halfway, numbered([5, 6])) fails RestoreError.out_of_turn(4)
+
+  unnumbered = Entry { ..run.entries()[0], number: each(0, Int.min_value()) }
+  expect replay(run.halfway, [unnumbered]) fails RestoreError.out_of_turn(4)
+}
+
+test "entries that the snapshot covers are skipped, wherever they are" {
+  run = tea_broadcast()
+  expect replay(run.halfway, numbered([3, 3, 4, 1, 5, 6])).member.snapshot()
+    == run.member.snapshot()
+  expect replay(run.halfway, numbered([1])).member.snapshot() == run.halfway
+}
+
+test "an entry in turn is damaged if it wouldn't change the member as it says" {
+  (from, said) = each(
+    (1, message(:echo, 0, 0, "tea")),   // It's already on record.
+    (3, message(:echo, 0, 0, "milk")),  // It's a contradiction.
+    (3, message(:propose, 1, 0, "tea")),
+    (1, message(:echo, 0, 1, "tea")),
+    (1, message(:echo, 1, 64, "tea")),
+    (4, message(:echo, 1, 0, "tea")),
+    (0, message(:echo, 0, 1, "tea")),
+    (0, message(:propose, 0, 0, "tea")),
+    (0, message(:propose, 0, 2, "tea")),
+    (0, message(:propose, 1, 1, "tea")),
+  )
+  entry = Entry { member: 0, number: 4, from, message: said }
+  expect replay(tea_broadcast().halfway, [entry]) fails RestoreError.damaged
+}
+
+test "counts that would overflow are damage" {
+  last = Int.max_value()
+  snapshot = Snapshot { ..new_member().snapshot(), delivered: [0, 0, 0, last] }
+  ready = message(:ready, 3, last, "tea")
+  entries = [1, 2].map(from => Entry { member: 0, number: from, from, message: ready })
+  expect replay(snapshot, entries) fails RestoreError.damaged
+}
+
+test "no change to one stored byte makes reading or restoring panic" {
+  run = tea_broadcast()
+  stored = bytes.encode((run.halfway, run.entries()))
+  var accepted = 0
+  for at in 0..stored.size {
+    for byte in 0..256 {
+      var damaged = copy stored
+      damaged[at] = u8(byte)
+      (snapshot, entries) =
+        bytes.try_decode<(Snapshot<Text>, List<Entry<Text>>)>(damaged) else continue
+      _ = replay(snapshot, entries) catch _ { continue }
+      accepted += 1
+    }
+  }
+
+  // Some damage leaves plausible data, so the replay was reached.
+  expect accepted > stored.size
 }
