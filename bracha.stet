@@ -5,7 +5,7 @@
 
 pub module
 
-part restoring, proofs/member
+part catching_up, restoring, proofs/member
 
 must only panic explicitly
 

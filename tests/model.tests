@@ -1,7 +1,7 @@
 // Compares a Member with a plain model, which keeps one list of all that has been said. The
 // messages are arbitrary, so this also covers groups that have more liars than they state.
 import bracha {
-  BroadcastId, Delivery, Entry, Group, Member, Message, Misbehavior, Offense, Output, Round,
+  Answer, BroadcastId, Delivery, Entry, Group, Member, Message, Misbehavior, Offense, Output, Round,
   Snapshot, TooEarly,
 }
 import random
@@ -137,6 +137,35 @@ fn Model.say_once(edit self, message: Message<Int>, edit output: Output<Int>) {
   output.messages.push(message)
 }
 
+// Its user keeps two of every three deliveries.
+fn Model.past_delivery(self, id: BroadcastId) -> Int? {
+  expect id.sequence < @next_delivery(id.sender).sequence - @window
+  if id.sequence % 3 == 1 { none } else { @value(0, id, :ready) }
+}
+
+fn Model.answer(self, position: [Int]) -> Answer<Int> {
+  var answer = Answer<Int> {}
+  for sender, count in position {
+    for sequence in count..count + @window {
+      id = BroadcastId { sender, sequence }
+      is_forgotten = sequence < @next_delivery(sender).sequence - @window
+      if is_forgotten and @past_delivery(id) is none {
+        answer.unavailable.push(id)
+        continue
+      }
+
+      for round in Round.all {
+        value = @value(0, id, round) else continue
+        if round == :ready or not is_forgotten {
+          answer.messages.push(Message { id, round, value })
+        }
+      }
+    }
+  }
+
+  answer
+}
+
 // All that a member has saved, and what the calls that made entries have returned since its
 // snapshot.
 type Store {
@@ -180,6 +209,11 @@ test "a member answers as the model does" (
     }
 
     if rng.below(20) == 0 { store.restart(edit member) }
+
+    if rng.below(20) == 0 {
+      position = member.delivered.map(count => rng.below(count + 3))
+      expect member.answer(position, id => model.past_delivery(id)) == model.answer(position)
+    }
 
     // Most messages back one value and name one of two senders, so that quorums do form.
     value = if rng.below(5) == 0 { 1 + rng.below(value_count - 1) } else { 0 }
