@@ -1,5 +1,7 @@
 // Runs whole groups over a hostile network, through the package's public interface.
-import bracha { BroadcastId, Group, Member, Message, Misbehavior, Output, Round, TooEarly }
+import bracha {
+  BroadcastId, Entry, Group, Member, Message, Misbehavior, Output, Round, Snapshot, TooEarly,
+}
 import random
 
 data Packet { from: Int, to: Int, message: Message<Int> }
@@ -7,16 +9,23 @@ data Packet { from: Int, to: Int, message: Message<Int> }
 // A storm delays and repeats messages. An outage cuts member 0 off.
 type Weather = calm | storm | outage
 
+// What a member has left after a crash.
+data Store { snapshot: Snapshot<Int>, entries: List<Entry<Int>> = [] }
+
 // The honest members come first, and the rest of the group's numbers belong to liars.
 type World {
   group: Group,
   honest: List<Member<Int>>,
+  stores: List<Store>,
   // If it's set, each pair of members has one queue for each sender's broadcasts, and nothing
   // overtakes a message that's stuck there. Otherwise messages arrive in any order.
   has_queues: Bool,
   rng: random.Rng,
   broadcasts_each: Int = 6,
+  has_crashes: Bool = false,
   in_flight: List<Packet> = [],
+  // The value that each honest member has sent in each round.
+  said: Map<(Int, BroadcastId, Round), Int> = Map(),
   // The values that each honest member has delivered, by that member and their sender.
   delivered: Map<(Int, Int), List<Int>> = Map(),
   reports: List<Misbehavior<Int>> = [],
@@ -24,15 +33,46 @@ type World {
 
 fn World.new(group: Group, liars: Int, has_queues: Bool, seed: Int) -> World {
   honest = List.filled_by(group.size - liars, me => Member<Int>.new(group, me))
-  World { group, honest, has_queues, rng: random.new(seed) }
+  stores = honest.map(member => Store { snapshot: member.snapshot() })
+  World { group, honest, stores, has_queues, rng: random.new(seed) }
 }
 
 fn honest_value(sender: Int, sequence: Int) -> Int { 1000 * (sender + 1) + sequence }
 
+fn World.crashes_now(edit self) -> Bool { @has_crashes and @rng.below(20) == 0 }
+
+// A member may crash before its entry is stored, or just after.
 fn World.carry_out(edit self, me: Int, output: Output<Int>) {
+  if @crashes_now() { return @restart(me) }
+  if output.entry is some(entry) { @stores[me].entries.push(entry) }
+  if @crashes_now() { return @restart(me) }
+  @act_on(me, output)
+}
+
+// Its user acts on the deliveries that the crash kept it from.
+fn World.restart(edit self, me: Int) {
+  restored = Member.restore(@group, me, @stores[me].snapshot, @stores[me].entries)
+  @honest[me] = restored.member
+  deliveries = restored.deliveries.filter(
+    delivery => delivery.id.sequence >= @values(me, delivery.id.sender).size
+  )
+  @act_on(me, Output { deliveries, misbehavior: restored.misbehavior })
+}
+
+// An honest member mustn't contradict itself, even in a message that's then lost.
+fn World.send(edit self, packet: Packet) {
+  Message { id, round, value } = packet.message
+  first = @said.get_or_insert((packet.from, id, round), value)
+  expect value == first
+  @in_flight.push(packet)
+}
+
+fn World.act_on(edit self, me: Int, output: Output<Int>) {
   for message in output.messages {
+    // Only an answer repeats anything, so no broadcast's number is used twice.
+    expect not @said.has((me, message.id, message.round))
     for to in 0..@honest.size {
-      if to != me { @in_flight.push(Packet { from: me, to, message }) }
+      if to != me { @send(Packet { from: me, to, message }) }
     }
   }
 
@@ -135,6 +175,49 @@ fn World.run(edit self) {
   }
 }
 
+fn World.exchange_positions(edit self) {
+  for from in 0..@honest.size {
+    for to in 0..@honest.size {
+      if to == from { continue }
+      answer =
+        @honest[from].answer(@honest[to].delivered, id => @values(from, id.sender)[id.sequence])
+      for message in answer.messages { @send(Packet { from, to, message }) }
+    }
+  }
+}
+
+// For a while, members crash, and most messages are lost, as is any that's too early. Then the
+// liars fall silent, and nothing gets through but answers.
+fn World.run_with_losses(edit self) {
+  @has_crashes = true
+  for _ in 0..30 {
+    @start_broadcasts()
+    @lie()
+    @back_in_secret(@rng.below(@group.size), @rng.below(@broadcasts_each))
+    if @rng.below(2) == 0 { @exchange_positions() }
+    @rng.shuffle(edit @in_flight)
+    for packet in replace(edit @in_flight, []) {
+      if @rng.below(20) < (if packet.to == 0 { 1 } else { 14 }) { _ = @offer(packet) }
+    }
+
+    saver = @rng.below(@honest.size)
+    @stores[saver] = Store { snapshot: @honest[saver].snapshot() }
+    if @rng.below(5) == 0 {
+      for me in 0..@honest.size { @restart(me) }
+    }
+  }
+
+  @has_crashes = false
+  loop {
+    before = @honest.sum(member => member.last_entry)
+    @start_broadcasts()
+    @in_flight.clear()
+    @exchange_positions()
+    for packet in replace(edit @in_flight, []) { expect @offer(packet) }
+    if @honest.sum(member => member.last_entry) == before { return }
+  }
+}
+
 // Member 0 is cut off while every other member, liars too, makes all of its broadcasts, a whole
 // window at a time.
 fn World.leave_member_0_behind(edit self) {
@@ -212,6 +295,17 @@ test "a member that's far behind catches up, with the default window" {
 
   while world.pass_packets(:calm) { world.start_broadcasts() }
   expect world.honest[0].delivered == List.filled(group.size, 140)
+  world.expect_all_delivered()
+}
+
+test "members that crash and lose messages stay honest, and catch up with everything" (
+  shape: Shape,
+  window: Window,
+  seed: Int,
+) {
+  group = Group.new(shape.size, shape.faults, window)
+  var world = World.new(group, shape.faults, has_queues: false, seed)
+  world.run_with_losses()
   world.expect_all_delivered()
 }
 
