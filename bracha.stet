@@ -5,7 +5,7 @@
 
 pub module
 
-part catching_up, restoring, proofs/member
+part catching_up, restoring, proofs/member, proofs/restoring
 
 must only panic explicitly
 
@@ -60,7 +60,7 @@ pub type Member<T: Key + Copy + Owned> {
 }
   claim @group.has(@me) and @delivered.size == @group.size
   claim @delivered[@me] <= @next_sequence and every count in @delivered { count >= 0 }
-  claim @last_entry >= 0
+  claim @next_sequence - @delivered[@me] <= @group.window and @last_entry >= 0
   claim every id, instance in @instances {
     instance.group == @group
       and instance.me == @me
@@ -75,7 +75,9 @@ pub type Member<T: Key + Copy + Owned> {
 pub fn Member.new(group: Group, me: Int) -> Member<T> fails NotAMember {
   claim fails == (not group.has(me))
   claim if succeeds {
-    result.next_sequence == 0 and every count in result.delivered { count == 0 }
+    result.next_sequence == 0
+      and result.last_entry == 0
+      and every count in result.delivered { count == 0 }
   }
 
   claim if succeeds { result.is_caught_up() }
@@ -105,6 +107,7 @@ pub fn Member.broadcast(edit self, value: T) -> Output<T> fails TooEarly {
     value,
   }
 
+  claim if succeeds { @has_journaled(@me, proposal, result, old self) }
   claim if succeeds {
     @has_handled(@me, proposal, result, old self) and result.messages.has(proposal)
   }
@@ -135,6 +138,15 @@ pub fn Member.receive(edit self, from: Int, message: Message<T>) -> Output<T>
       @has_seen_offense(from, message, report)
         or @has_seen_misquote(report)
         or @has_seen_equivocation(report)
+    }
+  }
+
+  // A call makes an entry if it puts the message on record, and otherwise changes nothing.
+  claim if succeeds {
+    if @holds(from, message) and not (old self).holds(from, message) {
+      @has_journaled(from, message, result, old self)
+    } else {
+      result.entry is none and identical(self, old self)
     }
   }
 
@@ -262,6 +274,7 @@ fn Member.record(edit self, from: Int, message: Message<T>) -> Output<T> {
   proved require if from == @me { not @instances.has(message.id) }
   claim @has_delivered(result.deliveries, message.id.sender, old self)
   claim @has_handled(from, message, result, old self) and @holds(from, message)
+  claim @has_journaled(from, message, result, old self)
   claim @next_sequence == old @next_sequence and @has_kept_up(result, old self)
   claim every report in result.misbehavior {
     @has_seen_misquote(report) or @has_seen_equivocation(report)
@@ -349,7 +362,8 @@ fn equivocation_in<T: Key + Copy + Owned>(
 }
 
 // Delivers a sender's next broadcasts, up to the first that hasn't been accepted.
-fn Member.deliver(edit self, sender: Int) -> List<Delivery<T>> {
+// It's inline so that the proof that restoring can't panic sees how far the count may go.
+inline fn Member.deliver(edit self, sender: Int) -> List<Delivery<T>> {
   proved require @group.has(sender)
   claim terminates
   claim @has_delivered(result, sender, old self) and @has_only_forgotten(old self)

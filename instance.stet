@@ -51,12 +51,28 @@ pub fn Instance.new(group: Group, me: Int, sender: Int) -> Instance<T> {
 }
 
 pub fn Instance.save(self, id: BroadcastId) -> SavedBroadcast<T> {
+  claim result.id == id and @is_saved_as(result)
+
   SavedBroadcast { id, echoes: @echoes.save(), readies: @readies.save() }
+}
+
+pub spec fn Instance.is_saved_as(self, saved: SavedBroadcast<T>) -> Bool {
+  @echoes.is_saved_as(saved.echoes) and @readies.is_saved_as(saved.readies)
+}
+
+spec fn Instance.is_for(self, group: Group, me: Int, sender: Int) -> Bool {
+  @group == group and @me == me and @sender == sender
 }
 
 // Returns none if this member couldn't have saved these votes.
 pub fn Instance.restore(group: Group, me: Int, saved: SavedBroadcast<T>) -> Instance<T>? {
   require group.has(me) and group.has(saved.id.sender)
+  claim if result is some(instance) { instance.is_for(group, me, saved.id.sender) }
+  claim every original: Instance<T> {
+    if original.is_for(group, me, saved.id.sender) and original.is_saved_as(saved) {
+      identical(result, some(original))
+    }
+  }
 
   echoes = try Tally.restore(group.size, saved.echoes)
   readies = try Tally.restore(group.size, saved.readies)

@@ -3,9 +3,12 @@
 // It runs real Members in a network that an adversary controls. Any run of a group is some series
 // of calls of Network's methods, so Network's claims hold for every group, schedule and lie.
 
-part proofs/network, proofs/progress, proofs/delivery
+part proofs/network, proofs/progress, proofs/delivery, proofs/saver
 
-import ./bracha { BroadcastId, Delivery, Group, Member, Message, Misbehavior, Output, Round }
+import ./bracha {
+  BroadcastId, Delivery, Entry, Group, Member, Message, Misbehavior, Output, Restored, Round,
+  Snapshot,
+}
 
 data Packet { from: Int, message: Message<Int> }
 

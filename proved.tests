@@ -21,3 +21,15 @@ test "the observer that's proved about keeps its report of a misquote" {
   for _ in 0..2 { observer.receive(3, echo) }
   expect observer.reports == [Misbehavior { member: 3, message: echo, offense: :misquote(42) }]
 }
+
+test "the saver that's proved about is restored with a delivery from its journal" {
+  var saver = Saver.new(Group.new(4, 1), 0)
+  ready = Message<Int> { id: BroadcastId { sender: 0, sequence: 0 }, round: :ready, value: 42 }
+  saver.broadcast(42)
+  saver.save(first_kept: each(1, 2))
+  for from in [1, 2] { saver.receive(from, ready) }
+
+  restored = saver.restart()
+  expect restored.member.last_entry == 3
+  expect restored.deliveries == [Delivery { id: ready.id, value: 42 }]
+}

@@ -37,6 +37,8 @@ pub data Restored<T: Key + Copy + Owned> {
 
 // This member's whole state, which covers all of its journal entries so far.
 pub fn Member.snapshot(self) -> Snapshot<T> {
+  claim @is_saved_as(result)
+
   Snapshot {
     size: @group.size,
     faults: @group.faults,
@@ -57,6 +59,20 @@ pub fn Member.restore(
   snapshot: Snapshot<T>,
   entries: [Entry<T>],
 ) -> Restored<T> fails NotAMember | RestoreError {
+  claim terminates
+  claim never panics
+
+  // It accepts a sound snapshot and entries that follow on from it.
+  spec is_same_group = (snapshot.size, snapshot.faults, snapshot.window)
+    == (Int(group.size), Int(group.faults), Int(group.window))
+  claim if group.has(me)
+      and is_same_group
+      and snapshot.member == me
+      and Member.from_snapshot(group, me, snapshot) is some(saved)
+      and saved.with_journal(entries) is some(expected) {
+    succeeds and identical(result, expected)
+  }
+
   if not group.has(me) { fail NotAMember { member: me } }
   if snapshot.size != group.size
       or snapshot.faults != group.faults
@@ -67,8 +83,12 @@ pub fn Member.restore(
   if snapshot.member != me { fail RestoreError.other_member }
   member = Member.from_snapshot(group, me, snapshot) else fail RestoreError.damaged
 
+  spec start = member
   var restored = Restored { member }
-  for entry in entries {
+  for at, entry in entries {
+    invariant identical(start.with_journal(entries[..at]), some(restored))
+    invariant restored.member.last_entry <= max_count
+
     if entry.member != me { fail RestoreError.other_member }
     if 1 <= entry.number <= snapshot.last_entry { continue }
     due = restored.member.last_entry + 1
@@ -83,7 +103,13 @@ pub fn Member.restore(
 }
 
 // Makes the call that made an entry. Returns none if that doesn't make the same entry again.
-fn Member.replay(edit self, entry: Entry<T>) -> Output<T>? {
+inline fn Member.replay(edit self, entry: Entry<T>) -> Output<T>? {
+  claim if result is not none {
+    @last_entry == entry.number
+      and entry.number == old @last_entry + 1
+      and entry.number <= max_count
+  }
+
   if not (is_count(entry.number) and is_count(entry.message.id.sequence)) { return none }
   output = if entry.from == @me {
     @broadcast(entry.message.value) catch _ { return none }
@@ -97,6 +123,21 @@ fn Member.replay(edit self, entry: Entry<T>) -> Output<T>? {
 // Returns none if the member would break its type's claims, which include the limit on state.
 fn Member.from_snapshot(group: Group, me: Int, snapshot: Snapshot<T>) -> Member<T>? {
   require group.has(me)
+  claim if result is some(member) {
+    member.group == group
+      and member.me == me
+      and member.last_entry == snapshot.last_entry
+      and member.has_counts_within(max_count)
+  }
+
+  claim every original: Member<T> {
+    if original.group == group
+        and original.me == me
+        and original.is_saved_as(snapshot)
+        and original.has_counts_within(max_count) {
+      result is some(member) and member.is_copy_of(original)
+    }
+  }
 
   Snapshot { last_entry, next_sequence, delivered, .. } = snapshot
   if not (is_count(last_entry) and is_count(next_sequence) and delivered.all(is_count)) {
@@ -108,7 +149,15 @@ fn Member.from_snapshot(group: Group, me: Int, snapshot: Snapshot<T>) -> Member<
   }
 
   var member = Member<T> { group, me, next_sequence, delivered, last_entry, instances: Map() }
-  for saved in snapshot.broadcasts {
+  for at, saved in snapshot.broadcasts {
+    invariant member.group == group and member.me == me and member.delivered == delivered
+    invariant member.next_sequence == next_sequence and member.last_entry == last_entry
+    invariant every original: Member<T> {
+      if original.group == group and original.me == me and original.is_saved_as(snapshot) {
+        identical(member.instances.entry_list(), original.instances.entry_list()[..at])
+      }
+    }
+
     id = saved.id
     if not member.may_exist(id) or member.instances.has(id) { return none }
     if member.is_too_early(id) or member.has_forgotten(id) { return none }

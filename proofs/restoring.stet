@@ -1,0 +1,62 @@
+// The terms that the claims about restoring are written in. Only proofs use them.
+
+part of bracha
+
+// Whether a call's output has the member's next entry, with this message in it.
+spec fn Member.has_journaled(
+  self,
+  from: Int,
+  message: Message<T>,
+  output: Output<T>,
+  before: Member<T>,
+) -> Bool {
+  @last_entry == before.last_entry + 1
+    and output.entry == Entry { member: @me, number: @last_entry, from, message }
+}
+
+internal spec fn Member.is_saved_as(self, snapshot: Snapshot<T>) -> Bool {
+  snapshot.size == @group.size
+    and snapshot.faults == @group.faults
+    and snapshot.window == @group.window
+    and snapshot.member == @me
+    and snapshot.last_entry == @last_entry
+    and snapshot.next_sequence == @next_sequence
+    and snapshot.delivered == @delivered
+    and snapshot.broadcasts.size == @instances.size
+    and every at, held in @instances.entry_list() {
+      held.key == snapshot.broadcasts[at].id and held.value.is_saved_as(snapshot.broadcasts[at])
+    }
+}
+
+internal spec fn Member.has_counts_within(self, limit: Int) -> Bool {
+  @last_entry <= limit and @next_sequence <= limit and every count in @delivered { count <= limit }
+}
+
+// Whether two members differ in nothing but their hash tables.
+spec fn Member.is_copy_of(self, original: Member<T>) -> Bool {
+  @group == original.group
+    and @me == original.me
+    and @next_sequence == original.next_sequence
+    and @delivered == original.delivered
+    and @last_entry == original.last_entry
+    and identical(@instances.entry_list(), original.instances.entry_list())
+}
+
+// The member that these entries lead to, and what it delivers and reports on the way.
+internal spec fn Member.with_journal(self, entries: [Entry<T>]) -> Restored<T>? {
+  entry = entries.last() else return Restored { member: self }
+  before = try @with_journal(entries[..entries.size - 1])
+  if entry.member != @me { return none }
+  if 1 <= entry.number <= @last_entry { before } else { before.with_entry(entry) }
+}
+
+// A claim can't call `replay` itself, since that edits its member.
+internal fn Restored.with_entry(self, entry: Entry<T>) -> Restored<T>? {
+  var member = @member
+  output = try member.replay(entry)
+  Restored {
+    member,
+    deliveries: @deliveries + output.deliveries,
+    misbehavior: @misbehavior + output.misbehavior,
+  }
+}

@@ -1,0 +1,108 @@
+// Why a restart changes nothing, so that Network and Observer needn't have a step for one.
+
+part of proved
+
+// A real member that anyone may tell anything, and whose user stores each entry. `live` is that
+// member, with what the calls that made entries have delivered and reported since its snapshot.
+pub type Saver {
+  live: Restored<Int>,
+  at_snapshot: Member<Int>,
+  snapshot: Snapshot<Int>,
+  entries: List<Entry<Int>> = [],
+}
+  claim @at_snapshot.is_saved_as(@snapshot)
+  claim @at_snapshot.group == @live.member.group and @at_snapshot.me == @live.member.me
+  claim are_covered(@entries, @live.member) and @at_snapshot.last_entry <= @live.member.last_entry
+  claim if @live.member.has_counts_within(1 << 61) {
+    @at_snapshot.has_counts_within(1 << 61)
+      and identical(@at_snapshot.with_journal(@entries), some(@live))
+  }
+
+// What's stored always restores the very same member, with the same deliveries and reports.
+pub fn Saver.restart(self) -> Restored<Int> {
+  claim if @live.member.has_counts_within(1 << 61) { succeeds and identical(result, @live) }
+
+  // The restored member's hash table may be laid out differently, which no code can see.
+  proof maps_go_by_entries()
+  Member.restore(@live.member.group, @live.member.me, @snapshot, @entries)
+}
+
+pub fn Saver.new(group: Group, me: Int) -> Saver {
+  member = Member<Int>.new(group, me)
+  Saver { live: Restored { member }, at_snapshot: member, snapshot: member.snapshot() }
+}
+
+// The user may store a snapshot at any time, and then delete any number of the oldest entries.
+pub fn Saver.save(edit self, first_kept: Int) {
+  member = copy @live.member
+  entries = @entries.filter(entry => entry.number >= first_kept)
+  proof covered_entries_are_skipped(entries, member)
+  self = Saver {
+    live: Restored { member },
+    at_snapshot: member,
+    snapshot: member.snapshot(),
+    entries,
+  }
+}
+
+pub fn Saver.broadcast(edit self, value: Int) {
+  var member = @live.member
+  output = member.broadcast(value) catch _ { return }
+  @store(member, output, replayed: @replay(output))
+}
+
+pub fn Saver.receive(edit self, from: Int, message: Message<Int>) {
+  var member = @live.member
+  output = member.receive(from, message) catch _ { return }
+  @store(member, output, replayed: @replay(output))
+}
+
+fn Saver.replay(self, output: Output<Int>) -> Restored<Int>? { @live.with_entry(try output.entry) }
+
+fn Saver.store(edit self, take member: Member<Int>, output: Output<Int>, replayed: Restored<Int>?) {
+  proved require member.group == @live.member.group and member.me == @live.member.me
+  proved require if output.entry is some(entry) {
+    entry.member == member.me
+      and entry.number == member.last_entry
+      and member.last_entry > @live.member.last_entry
+      and identical(@live.with_entry(entry), replayed)
+  } else {
+    identical(member, @live.member)
+  }
+
+  // Replaying an entry makes the same call again, and so has the same result.
+  proved require if output.entry is not none and member.has_counts_within(1 << 61) {
+    @live.member.has_counts_within(1 << 61)
+      and replayed is some(again)
+      and identical(again.member, member)
+      and again.deliveries == @live.deliveries + output.deliveries
+      and again.misbehavior == @live.misbehavior + output.misbehavior
+  }
+
+  entry = output.entry else return
+  spec before = self
+  @entries.push(entry)
+  @live.member = member
+  @live.deliveries += output.deliveries
+  @live.misbehavior += output.misbehavior
+
+  prove @entries[..@entries.size - 1] == before.entries and @entries.last() == entry
+  prove if @live.member.has_counts_within(1 << 61) {
+    identical(before.live.with_entry(entry), some(@live))
+  }
+
+  prove if @live.member.has_counts_within(1 << 61) {
+    identical(@at_snapshot.with_journal(@entries), some(@live))
+  }
+}
+
+spec fn are_covered(entries: [Entry<Int>], member: Member<Int>) -> Bool {
+  every entry in entries {
+    entry.member == member.me and 1 <= entry.number <= member.last_entry
+  }
+}
+
+proof fn covered_entries_are_skipped(entries: [Entry<Int>], member: Member<Int>) {
+  require are_covered(entries, member)
+  claim identical(member.with_journal(entries), some(Restored { member }))
+}
