@@ -27,11 +27,42 @@ pub fn Member.answer<T: Key + Copy + Owned, E>(
   position: [Int],
   past_delivery: fn(BroadcastId) -> T? fails E,
 ) -> Answer<T> fails PositionError | E {
+  claim if position.size != @group.size or any count in position { count < 0 } {
+    fails PositionError
+  } else if every id: BroadcastId { past_delivery(id) succeeds } {
+    succeeds
+  }
+
+  claim if succeeds {
+    every message: Message<T> {
+      result.messages.has(message)
+        == (@is_in_window(message.id, position) and @can_repeat(message, past_delivery))
+    }
+  }
+
+  claim if succeeds {
+    every id: BroadcastId {
+      result.unavailable.has(id)
+        == (@is_in_window(id, position) and @has_forgotten(id) and past_delivery(id) returns none)
+    }
+  }
+
   if position.size != @group.size { fail PositionError.wrong_length }
   if position.any(count => count < 0) { fail PositionError.negative_count }
 
   var answer = Answer<T> {}
-  for id in @broadcasts_after(position) {
+  ids = @broadcasts_after(position)
+  for at, id in ids {
+    invariant every message: Message<T> {
+      answer.messages.has(message)
+        == (ids[..at].has(message.id) and @can_repeat(message, past_delivery))
+    }
+
+    invariant every other: BroadcastId {
+      answer.unavailable.has(other)
+        == (ids[..at].has(other) and @has_forgotten(other) and past_delivery(other) returns none)
+    }
+
     if not @has_forgotten(id) {
       answer.messages += @own_messages(id)
     } else if past_delivery(id) is some(value) {
@@ -44,16 +75,43 @@ pub fn Member.answer<T: Key + Copy + Owned, E>(
   answer
 }
 
+// Whether this member remembers sending a message, or knows from its user that it must have.
+spec fn Member.can_repeat<T: Key + Copy + Owned, E>(
+  self,
+  message: Message<T>,
+  past_delivery: fn(BroadcastId) -> T? fails E,
+) -> Bool {
+  if not @has_forgotten(message.id) { return @holds(@me, message) }
+  message.round == :ready
+    and past_delivery(message.id) returns some(value)
+    and value == message.value
+}
+
 // The broadcasts within a window of a position that this member remembers or has forgotten, in
 // order. A window may be far too large to count through.
 fn Member.broadcasts_after(self, position: [Int]) -> List<BroadcastId> {
   require position.size == @group.size and every count in position { count >= 0 }
+  claim every id: BroadcastId {
+    result.has(id) == (@is_in_window(id, position) and (@instances.has(id) or @has_forgotten(id)))
+  }
 
   var ids = @instances.keys().filter(id => 0 <= id.sequence - position[id.sender] < @group.window)
   for sender, count in position {
+    invariant every id: BroadcastId {
+      ids.has(id)
+        == (@is_in_window(id, position)
+          and (@instances.has(id) or (@has_forgotten(id) and id.sender < sender)))
+    }
+
     first_remembered = @delivered[sender] - @group.window
     if count >= first_remembered { continue }
+    spec earlier = ids
     for offset in 0..min(first_remembered - count, @group.window) {
+      invariant every id: BroadcastId {
+        ids.has(id)
+          == (earlier.has(id) or (id.sender == sender and count <= id.sequence < count + offset))
+      }
+
       ids.push(BroadcastId { sender, sequence: count + offset })
     }
   }
@@ -64,6 +122,10 @@ fn Member.broadcasts_after(self, position: [Int]) -> List<BroadcastId> {
 
 // What this member has sent about a broadcast that it remembers, in the order of the rounds.
 fn Member.own_messages(self, id: BroadcastId) -> List<Message<T>> {
+  claim every message: Message<T> {
+    result.has(message) == (message.id == id and @holds(@me, message))
+  }
+
   var sent = List<Message<T>>()
   for round in [Round.propose, :echo, :ready] {
     if @statement(@me, id, round) is some(value) { sent.push(Message { id, round, value }) }

@@ -55,7 +55,7 @@ pub type Network { members: List<Member<Int>>, history: History }
 // Every honest member gets an honest member's broadcast, and any that another honest member got,
 // once the channels have done their part. The liars needn't help, and needn't stop.
 pub proof fn Network.broadcast_gets_through(self, delivery: Delivery<Int>, me: Int) {
-  require @history.is_vouched_for(delivery) and @has_passed_on(delivery.id)
+  require @history.is_vouched_for(delivery) and @has_done_its_part(delivery.id)
   require @history.is_honest(me)
   claim @history.receipts.has(Receipt { member: me, delivery })
 
@@ -68,7 +68,35 @@ spec fn History.is_vouched_for(self, delivery: Delivery<Int>) -> Bool {
   @requests.has(delivery) or any receipt in @receipts { receipt.delivery == delivery }
 }
 
-// The channels' part. Each honest message about this broadcast, or an earlier one of its sender's,
+// The channels may do their part by losing nothing, or by carrying answers.
+spec fn Network.has_done_its_part(self, id: BroadcastId) -> Bool {
+  @has_passed_on(id) or @has_carried_answers(id)
+}
+
+// Exchanging positions would bring no honest member anything that it hasn't taken, about this
+// broadcast or an earlier one of its sender's. Any other message may have been lost.
+spec fn Network.has_carried_answers(self, id: BroadcastId) -> Bool {
+  every packet in @history.sent {
+    if packet.message.id.sender == id.sender and packet.message.id.sequence <= id.sequence {
+      every to, peer in @members {
+        if to != packet.from
+            and not @history.liars.has(to)
+            and @would_resend(packet, peer.delivered) {
+          @history.taken.has(Arrival { to, packet })
+        }
+      }
+    }
+  }
+}
+
+// Whether a packet that was sent is in its author's answer to a position.
+spec fn Network.would_resend(self, packet: Packet, position: [Int]) -> Bool {
+  @members.get(packet.from) is some(author)
+    and author.is_in_window(packet.message.id, position)
+    and (packet.message.round == :ready or not author.has_forgotten(packet.message.id))
+}
+
+// Each honest message about this broadcast, or an earlier one of its sender's,
 // has been taken by each honest member, unless it's held up by that member's window.
 spec fn Network.has_passed_on(self, id: BroadcastId) -> Bool {
   every at, packet in @history.sent {
@@ -184,6 +212,29 @@ pub fn Network.receive(edit self, me: Int, from: Int, message: Message<Int>) {
   } by {
     others_are_tracked(old @history, @history, me, other, output)
   }
+}
+
+// An honest member answers any position, and its user has kept its deliveries. It only repeats what
+// it has sent, so `receive` already lets each of these messages arrive.
+pub fn Network.answer(self, me: Int, position: [Int]) -> List<Message<Int>> {
+  require 0 <= me < @members.size and not @history.liars.has(me)
+  claim never panics
+  claim succeeds == (position.size == @members.size and every count in position { count >= 0 })
+  claim if succeeds {
+    every message: Message<Int> {
+      packet = Packet { from: me, message }
+      result.has(message) == (@history.sent.has(packet) and @would_resend(packet, position))
+    }
+  }
+
+  proof @kept_values_were_sent(me)
+  @members[me].answer(position, id => @history.past_delivery(me, id)).messages
+}
+
+fn History.past_delivery(self, me: Int, id: BroadcastId) -> Int? {
+  @receipts.first_where(
+    receipt => receipt.member == me and receipt.delivery.id == id
+  )?.delivery.value
 }
 
 fn History.add(edit self, me: Int, output: Output<Int>) {

@@ -33,3 +33,23 @@ test "the saver that's proved about is restored with a delivery from its journal
   expect restored.member.last_entry == 3
   expect restored.deliveries == [Delivery { id: ready.id, value: 42 }]
 }
+
+test "a member of the network that's proved about catches up on forgotten broadcasts" {
+  var network = Network.new(Group.new(4, 1, window: 1), Set())
+  var passed = 0
+  for value in 0..3 {
+    network.broadcast(0, value)
+    while network.history.sent.get(passed) is some(packet) {
+      for me in 0..3 { network.receive(me, packet.from, packet.message) }
+      passed += 1
+    }
+  }
+
+  for count in 0..3 {
+    for from in [1, 2] {
+      for message in network.answer(from, [count, 0, 0, 0]) { network.receive(3, from, message) }
+    }
+  }
+
+  expect network.members[3].delivered == [3, 0, 0, 0]
+}

@@ -48,7 +48,7 @@ spec fn Network.is_owed(self, id: BroadcastId) -> Bool {
 }
 
 proof fn Network.has_heard(self, me: Int, packet: Packet) {
-  require @is_waiting_for(me, packet.message.id) and @has_passed_on(packet.message.id)
+  require @is_waiting_for(me, packet.message.id) and @has_done_its_part(packet.message.id)
   require @history.sent.has(packet) and @cannot_be_held_up(packet.message)
   claim @members[me].holds(packet.from, packet.message)
 
@@ -62,7 +62,7 @@ proof fn Network.has_heard(self, me: Int, packet: Packet) {
 
 // Of the members that could have sent a message, only the liars may have kept it back.
 proof fn Network.hears_backers(self, me: Int, message: Message<Int>) {
-  require @is_waiting_for(me, message.id) and @has_passed_on(message.id)
+  require @is_waiting_for(me, message.id) and @has_done_its_part(message.id)
   require @cannot_be_held_up(message)
   claim @members[me].support(message) >= @history.backers(message) - @history.group.faults
   claim if @history.all_have_sent(message) {
@@ -113,7 +113,7 @@ proof fn Network.joins_in(self, me: Int, delivery: Delivery<Int>) {
 // Once one honest member has delivered a value, all of them are ready with it.
 proof fn Network.all_follow(self, receipt: Receipt) {
   require @history.receipts.has(receipt)
-  require @all_have_reached(receipt.delivery.id) and @has_passed_on(receipt.delivery.id)
+  require @all_have_reached(receipt.delivery.id) and @has_done_its_part(receipt.delivery.id)
   claim @history.all_have_sent(message_of(receipt.delivery, :ready))
 
   spec ready = message_of(receipt.delivery, :ready)
@@ -131,7 +131,7 @@ proof fn Network.all_follow(self, receipt: Receipt) {
 
 // An honest proposal is echoed by all the honest members, which makes them all ready.
 proof fn Network.all_answer(self, request: Delivery<Int>) {
-  require @history.requests.has(request) and @has_passed_on(request.id)
+  require @history.requests.has(request) and @has_done_its_part(request.id)
   require @all_are_waiting_for(request.id)
   claim @history.all_have_sent(message_of(request, :ready))
 
@@ -153,7 +153,7 @@ proof fn Network.all_answer(self, request: Delivery<Int>) {
 
 proof fn Network.all_deliver(self, ready: Message<Int>) {
   require ready.round == :ready and @history.all_have_sent(ready)
-  require @all_have_reached(ready.id) and @has_passed_on(ready.id)
+  require @all_have_reached(ready.id) and @has_done_its_part(ready.id)
   claim @all_have_delivered(ready.id)
 
   prove every me in 0..@members.size { not @is_waiting_for(me, ready.id) } by {
@@ -165,7 +165,7 @@ proof fn Network.all_deliver(self, ready: Message<Int>) {
 }
 
 proof fn Network.next_gets_through(self, id: BroadcastId) {
-  require @is_owed(id) and @all_have_reached(id) and @has_passed_on(id)
+  require @is_owed(id) and @all_have_reached(id) and @has_done_its_part(id)
   claim @all_have_delivered(id)
 
   if @history.receipts.first_where(receipt => receipt.delivery.id == id) is some(receipt) {
@@ -182,7 +182,7 @@ proof fn Network.next_gets_through(self, id: BroadcastId) {
 }
 
 proof fn Network.all_get_through(self, id: BroadcastId) {
-  require @is_owed(id) and @has_passed_on(id)
+  require @is_owed(id) and @has_done_its_part(id)
   claim @all_have_delivered(id)
   decreases id.sequence
 
@@ -216,5 +216,18 @@ proof fn Network.has_same_value(self, me: Int, delivery: Delivery<Int>) {
     receipt => receipt.member == me and receipt.delivery.id == delivery.id
   ) is some(receipt) {
     prove receipt.delivery.value == delivery.value
+  }
+}
+
+// The value that a user has kept is the one that its member was ready with.
+proof fn Network.kept_values_were_sent(self, me: Int) {
+  require @history.is_honest(me)
+  claim every message: Message<Int> {
+    if message.round == :ready and is_delivered_by(@members[me], message.id) {
+      (@history.past_delivery(me, message.id) == message.value)
+        == @history.sent.has(Packet { from: me, message })
+    }
+  } by {
+    prove @history.has_receipt(me, message.id)
   }
 }

@@ -27,6 +27,11 @@ internal spec fn Member.holds(self, from: Int, message: Message<T>) -> Bool {
   @statement(from, message.id, message.round) == message.value
 }
 
+// Whether a peer at this position has room for a broadcast, and has yet to deliver it.
+internal spec fn Member.is_in_window(self, id: BroadcastId, position: [Int]) -> Bool {
+  position.get(id.sender) is some(count) and count <= id.sequence < count + @group.window
+}
+
 internal spec fn Member.ready_value(self, id: BroadcastId) -> T? { @statement(@me, id, :ready) }
 
 internal spec fn Member.holds_nothing(self) -> Bool { @instances.size == 0 }
