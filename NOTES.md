@@ -31,5 +31,5 @@ Rules 1 to 4 and 11 suppose that no more members are faulty than the group state
 - If a faulty sender never completes one broadcast, its later ones are never delivered. Other senders aren't held up.
 - Restoring names the first fault that it finds. It looks at `me`, then the snapshot's group, member and contents, and then each entry's member, number and effect.
 - An entry that the snapshot covers is skipped wherever it is in the list, unless it's another member's. One that's numbered below 1 is out of turn.
-- A snapshot is also damaged if the protocol can't lead to it, as when its member is ready without cause. So is a snapshot or an entry that counts past 2^62, which no member lives to reach.
+- A snapshot is also damaged if it repeats a broadcast or a round's value, names a member, value or broadcast that can't exist, or has its member ready without cause, or not ready despite it. So is a snapshot or an entry that counts past 2^62, which no member lives to reach.
 - A position that's ahead of the member isn't reported, and nor is one that's refused.

@@ -1,7 +1,7 @@
 # bracha
 Bracha's reliable broadcast, for a group in which some members may lie. While fewer than a third of the members are faulty, the honest ones deliver the same value for each broadcast, even if its sender tells them different things.
 
-The package does no input or output. You bring channels that identify their senders, and each call returns the messages to send, the values to deliver and the misbehavior that it saw.
+The package does no input or output. You bring channels that identify their senders, and each call returns a journal entry to store, the messages to send, the values to deliver and the misbehavior that it saw.
 
     stet add PATH/TO/THIS/FOLDER you/bracha
 
@@ -10,13 +10,13 @@ import you/bracha { Group, Member, Message, Output, TooEarly }
 import json
 
 fn carry_out(output: Output<Text>) {
-  // A real program sends each message to every other member.
+  // A real program first stores output.entry, and then sends each message to every other member.
   for message in output.messages { Console.print("send {json.encode(message)}") }
   for delivery in output.deliveries { Console.print("deliver {delivery.value}") }
   for report in output.misbehavior { Console.print("member {report.member} misbehaved") }
 }
 
-// Returns false if the channel has to offer this message again later.
+// Returns false if the message has to be offered again later, or caught up on.
 fn on_message(edit member: Member<Text>, from: Int, message: Message<Text>) -> Bool {
   output = member.receive(from, message) catch TooEarly(_) { return false }
   carry_out(output)
@@ -42,19 +42,123 @@ That prints a proposal, an echo and a ready message, and then `deliver hello`. d
 | `Member<T>.new(group, me)` | Makes one member, with payloads of type T. |
 | `member.broadcast(value)` | Starts its next broadcast, whose number is `member.next_sequence`. It fails with `TooEarly` while a whole window of its own are undelivered. |
 | `member.receive(from, message)` | Handles a message. Messages may come in any order, and more than once. |
-| `member.delivered[sender]` | How many of that sender's broadcasts have been delivered. |
+| `member.delivered[sender]` | How many of that sender's broadcasts have been delivered. The whole list is the member's *position*. |
+| `member.snapshot()` | Gives its state, which covers its journal entries up to `last_entry`. |
+| `Member.restore(group, me, snapshot, entries)` | Brings a member back, with the deliveries and reports of the entries that it applied. |
+| `member.answer(position, past_delivery)` | Returns the messages that a peer at that position may have lost. |
 
 **Give every member the same `size`, `faults` and `window`.** Members don't compare their groups, so nothing notices a mistake, and a member that's given too few faults can deliver a forged value.
 
-A payload can be any type that can be a Map's key, such as text, bytes, integers, and records or lists of them. Send one that has floats or Maps as bytes. A message can be written as JSON or bytes if its payload can.
+A payload can be any type that can be a Map's key, such as text, bytes, integers, and records or lists of them. Send one that has floats or Maps as bytes. A message, a journal entry and a snapshot can be written as JSON or bytes if the payload can.
 
-A member can't be saved, and one that's made anew after a restart counts as a faulty one. Its broadcasts that reuse a number are lost without a failure, it delivers no more from senders that it had heard from, and it may report honest members.
+## Restarting and catching up
+```stet
+import you/bracha { BroadcastId, Delivery, Entry, Group, Member, Output, Snapshot }
+import json
+
+// A restart loses `member`. The other fields stand in for a disk.
+type Machine {
+  member: Member<Text>,
+  snapshot: Text,
+  journal: List<Text> = [],
+  deliveries: Map<BroadcastId, Text> = Map(),
+}
+
+fn Machine.new(group: Group, me: Int) -> Machine {
+  member = Member<Text>.new(group, me)
+  Machine { member, snapshot: json.encode(member.snapshot()) }
+}
+
+// The entry is stored first. A real program would then send output.messages, which this one loses.
+fn Machine.carry_out(edit self, output: Output<Text>) {
+  if output.entry is some(entry) { @journal.push(json.encode(entry)) }
+  @deliver(output.deliveries)
+}
+
+// Restoring may return a delivery that was already acted on.
+fn Machine.deliver(edit self, deliveries: [Delivery<Text>]) {
+  for delivery in deliveries {
+    if @deliveries.has(delivery.id) { continue }
+    @deliveries[delivery.id] = delivery.value
+    Console.print("member {@member.me} delivers {delivery.value}")
+  }
+}
+
+// The journal can only go once the snapshot is stored.
+fn Machine.save(edit self) {
+  @snapshot = json.encode(@member.snapshot())
+  @journal.clear()
+}
+
+fn Machine.restart(edit self, group: Group, me: Int) {
+  entries = @journal.map(line => json.decode<Entry<Text>>(line))
+  restored = Member.restore(group, me, json.decode<Snapshot<Text>>(@snapshot), entries)
+  @member = restored.member
+  @deliver(restored.deliveries)
+}
+
+// A real program sends the position to the peer, which sends its answer's messages back.
+fn Machine.catch_up_with(edit self, peer: Machine) {
+  answer = peer.member.answer(@member.delivered, id => peer.deliveries.get(id))
+  for id in answer.unavailable { Log.line("{id} is no longer kept") }
+  for message in answer.messages {
+    output = @member.receive(peer.member.me, message)
+    @carry_out(output)
+  }
+}
+
+fn main() {
+  group = Group.new(size: 4, faults: 1)
+  var machines = List.filled_by(4, me => Machine.new(group, me))
+  for value in ["tea", "jam"] {
+    machines[0].save()
+    output = machines[0].member.broadcast(value)
+    machines[0].carry_out(output)
+  }
+
+  // Every machine keeps restarting, and nothing gets through but answers.
+  while machines.any(machine => machine.deliveries.size < 2) {
+    for me in 0..4 {
+      machines[me].restart(group, me)
+      for peer in 0..4 {
+        if peer != me { machines.edit_two(me, peer, (mine, theirs) => mine.catch_up_with(theirs)) }
+      }
+    }
+  }
+}
+```
+That prints that each member delivers `tea` and then `jam`, once each.
+
+**Saving.** A call that starts a broadcast, or puts a new message on record, returns a journal entry in `output.entry`. No other call changes the member. Entries are numbered from 1, and each holds one payload.
+- **Store the entry, so that it survives a crash, before you act on the rest of the output,** or send any later answer. If you can't, drop the member and restore it. One that comes back without an entry that it acted on counts as faulty, as does one that's made anew.
+- Store a snapshot at the start, and then whenever you like. It keeps to the limit on state. Act on the deliveries and reports that it covers first, since restoring won't return those. Once it's stored, you can delete the entries up to `snapshot.last_entry`.
+
+**Restoring** skips the entries that the snapshot covers, and applies the rest. It returns their deliveries and reports in order, and you may already have acted on some. It returns no messages, since catching up sends those again. It fails with `NotAMember`, or with a `RestoreError`:
+
+| Failure | Cause |
+|-|-|
+| `other_group` | The snapshot has another size, number of faults or window. |
+| `other_member` | The snapshot or an entry is another member's. |
+| `out_of_turn(due)` | There's a gap or a repeat where entry `due` should be. |
+| `damaged` | The snapshot is beyond the limit on state or plainly impossible, or an entry in turn wouldn't change the member. |
+
+**Restoring doesn't notice damage that leaves plausible data, nor a journal that has lost its end.** Either can make the member a faulty one, so sync what you store, and keep a checksum with it.
+
+**Catching up.** Have each member give its position to every peer, again and again, and not only after a restart. An answer is for that one member, which receives its messages as usual. For each sender, it covers one window of broadcasts, from the position's count.
+- For a broadcast that the member remembers, it has all that the member itself has sent.
+- For one that it has delivered and forgotten, it has a ready of the value that `past_delivery(id)` returns. So keep your deliveries. If that returns none, the broadcast is listed in `answer.unavailable`, and a peer that can't get it from enough others delivers no more of that sender's. If it fails, so does `answer`.
+- Both lists go by sender and then by number, with a proposal before an echo, and an echo before a ready.
+- A position of the wrong length, or with a negative count, fails with a `PositionError`. Any other is answered, even if it's a lie, so limit how often you answer a peer.
 
 ## What the channels have to do
-- **Say truly who sent each message,** and get every honest member's message through in the end.
+- **Say truly who sent each message.**
+- **Get positions and their answers through in the end.** So long as members keep exchanging positions, a channel may drop any message, even one that's `TooEarly`, and needn't queue anything.
+- **Limit a payload's size,** or use a type that does, such as `type Note = Text where it.size <= 1024`. The limit on state counts values, and not their size. A member keeps up to two windows of each sender's broadcasts. Each holds three copies of its payload if nobody lies, and `2 * size + 1` values at worst. If a payload's type contains itself, limit its depth too, since an entry or a snapshot nests it deeper than a message does.
+
+If members never restart, you can do without catching up. The channels then have to do more:
+- **Get every honest member's message through in the end.**
 - **Offer a message again if it was `TooEarly`.** A member only has room for each sender's next `window` broadcasts, and refuses a message about a later one, though an honest member may be that far ahead. Leave the message with the peer, as by not acknowledging it. If you queue it yourself, a liar can fill that queue. The package doesn't limit what a channel has yet to send, and that keeps growing for a peer that never acknowledges.
 - **Let other senders' broadcasts pass it.** Pausing a peer's whole connection can deadlock the group, as it does in tests/pausing.tests. A stream for each peer and each `message.id.sender` is safe to pause, if it keeps messages in the order that the calls returned them.
-- **Limit a payload's size,** or use a type that does, such as `type Note = Text where it.size <= 1024`. The limit on state counts values, and not their size. A member keeps up to two windows of each sender's broadcasts. Each holds three copies of its payload if nobody lies, and `2 * size + 1` values at worst.
 
 ## What's reported
 | Offense | The member |
@@ -78,7 +182,9 @@ proved.stet runs real members in a network where liars send anything, and honest
 - No honest member reports an honest member for misbehavior.
 - Every honest member delivers an honest member's broadcast, and any that another honest member delivered, once the channels have done their part. That holds for any window, and whatever the liars do.
 
-The channels have done their part for a broadcast when each honest member has taken each honest message about it, and about its sender's earlier ones. A message needn't have been taken if it's `TooEarly`, or if its author had already sent one about the same sender's broadcasts that's `TooEarly`. That's why an ordered stream for one peer and sender is safe to pause. An honest message that's offered is always either taken or `TooEarly`.
+The channels can do their part for a broadcast in two ways. One is by catching up, however many messages were lost: past deliveries are kept, and each honest member has taken all that the other honest ones would answer to its present position, about that broadcast and its sender's earlier ones. An answer only repeats what its member has sent, so it breaks none of the rules above.
+
+The other is that each honest member has taken each honest message about those broadcasts. A message needn't have been taken if it's `TooEarly`, or if its author had already sent one about the same sender's broadcasts that's `TooEarly`. That's why an ordered stream for one peer and sender is safe to pause. An honest message that's offered is always either taken or `TooEarly`.
 
 However many members lie:
 - Each sender's broadcasts are delivered in order, once each, with no gaps.
@@ -94,14 +200,24 @@ However many members lie:
 - Each call of `broadcast` and `receive` ends, and one that fails changes nothing. Its `TooEarly` names the broadcast that had no room, and its `NotAMember` names the stranger.
 - A group is refused exactly when it's too small for its faults, or has a window of 0.
 
+Of restarting and catching up, also however many members lie:
+- A call makes an entry exactly when it starts a broadcast or puts a new message on record, and otherwise changes nothing. Entries are numbered from 1, with no gaps.
+- Restoring from any of a member's snapshots and all of its later entries succeeds, whether or not older entries come first. It gives the very same member, and the deliveries and reports of those later entries, in order. So a restart is as if nothing had happened, and all of the above holds however often members restart.
+- Restoring ends and doesn't panic, whatever it's given. Any member that it returns keeps to the limit on state.
+- An answer has just the messages and the unavailable broadcasts that are described above. A position is refused exactly when it has the wrong length or a negative count.
+
 Where the proofs stop:
 - They're checked with Int payloads, and those in the second list with Text too.
 - They suppose that a channel names the true author of each message, and doesn't change it. They don't say when your channels will have done their part, or how long a delivery takes.
+- The one that a restored member is the same supposes that its counts are at most 2^61, and leaves out how a Map's hash table is laid out. Those about answers suppose that `past_delivery` doesn't fail.
 - They cover calls that return. A call panics if memory runs out, and a count that overflows is caught at run time.
 
 ## What's only tested
 - That channels which keep offering messages do run out of them, with everything delivered. It's tested on groups of up to seven, with liars, delays and windows of 1 to 3 and 64, and with a member that's more than two windows behind.
+- That members which keep exchanging positions do run out of new answers, with everything delivered. It's tested on groups of up to seven, with liars, windows of 1 to 3, lost messages, and crashes before and after an entry is stored.
+- That restoring refuses the wrong group, member or turn, and an entry that changes nothing, and which failure it names.
+- The order of an answer, that it has no repeats, and that `past_delivery` is asked for nothing else.
 - That pausing a whole connection can deadlock. One run shows it, with windows of 1, 2 and 64.
 - That the default window is 64.
-- The order of the messages that a call returns, what the failures of `Group.new` and `Member.new` hold, and exactly which values an equivocation lists. A member's answers are also compared with a plain model's, with up to 4 faults and a window of 1 or 2.
-- That messages read back from JSON and from bytes.
+- The order of the messages that a call returns, what the failures of `Group.new` and `Member.new` hold, and exactly which values an equivocation lists. What a member returns is also compared with a plain model's, with up to 4 faults and a window of 1 or 2.
+- That messages, entries and snapshots read back from JSON and from bytes, and that reading damaged ones doesn't panic.

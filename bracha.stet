@@ -1,7 +1,7 @@
 // Bracha's reliable broadcast: honest members deliver the same value for each broadcast, even if
 // its sender tells different members different things.
 //
-// A Member does no input or output. Give it what arrives, and send what it returns.
+// A Member does no input or output. Give it what arrives, and store and send what it returns.
 
 pub module
 
@@ -121,8 +121,8 @@ pub fn Member.broadcast(edit self, value: T) -> Output<T> fails TooEarly {
 // Handles a message. `from` has to be the member that the channel says it came from. Messages may
 // arrive in any order, and more than once.
 //
-// A message that's TooEarly isn't a fault, and has to be offered again, or its sender's broadcasts
-// may stall. Messages about other senders' broadcasts mustn't wait behind it.
+// A message that's TooEarly isn't a fault. It has to be offered again or caught up on, or its
+// sender's broadcasts may stall. Messages about other senders' broadcasts mustn't wait behind it.
 pub fn Member.receive(edit self, from: Int, message: Message<T>) -> Output<T>
     fails NotAMember | TooEarly {
   claim terminates
