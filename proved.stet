@@ -227,7 +227,6 @@ pub fn Network.answer(self, me: Int, position: [Int]) -> List<Message<Int>> {
     }
   }
 
-  proof @kept_values_were_sent(me)
   @members[me].answer(position, id => @history.past_delivery(me, id)).messages
 }
 

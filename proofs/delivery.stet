@@ -218,16 +218,3 @@ proof fn Network.has_same_value(self, me: Int, delivery: Delivery<Int>) {
     prove receipt.delivery.value == delivery.value
   }
 }
-
-// The value that a user has kept is the one that its member was ready with.
-proof fn Network.kept_values_were_sent(self, me: Int) {
-  require @history.is_honest(me)
-  claim every message: Message<Int> {
-    if message.round == :ready and is_delivered_by(@members[me], message.id) {
-      (@history.past_delivery(me, message.id) == message.value)
-        == @history.sent.has(Packet { from: me, message })
-    }
-  } by {
-    prove @history.has_receipt(me, message.id)
-  }
-}

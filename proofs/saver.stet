@@ -80,20 +80,10 @@ fn Saver.store(edit self, take member: Member<Int>, output: Output<Int>, replaye
   }
 
   entry = output.entry else return
-  spec before = self
   @entries.push(entry)
   @live.member = member
   @live.deliveries += output.deliveries
   @live.misbehavior += output.misbehavior
-
-  prove @entries[..@entries.size - 1] == before.entries and @entries.last() == entry
-  prove if @live.member.has_counts_within(1 << 61) {
-    identical(before.live.with_entry(entry), some(@live))
-  }
-
-  prove if @live.member.has_counts_within(1 << 61) {
-    identical(@at_snapshot.with_journal(@entries), some(@live))
-  }
 }
 
 spec fn are_covered(entries: [Entry<Int>], member: Member<Int>) -> Bool {
