@@ -103,6 +103,7 @@ pub fn Member.restore(
 }
 
 // Makes the call that made an entry. Returns none if that doesn't make the same entry again.
+// It's inline so that proofs see which call it makes.
 inline fn Member.replay(edit self, entry: Entry<T>) -> Output<T>? {
   claim if result is not none {
     @last_entry == entry.number
