@@ -1,19 +1,20 @@
 #!/bin/sh
-# Runs the examples in README.md, and checks that they print what it says.
-set -eu
+# Releases the examples in README.md as a user would, and checks that they print what it says.
+. test/user_project
 
-run_example() {
-  mkdir -p tmp
-  file="tmp/readme_$1.stet"
-  awk -v wanted="$1" '/^```/ { inside = /stet/ && ++seen == wanted; next } inside' README.md |
-    sed 's|you/bracha|bracha|' > "$file"
-  stet run "$file"
+release_example() {
+  awk -v wanted="$1" '/^```/ { inside = /stet/ && ++seen == wanted; next } inside' \
+    "$package/README.md" > "$scratch/example"
+  release < "$scratch/example"
 }
 
-printed=$(run_example 1)
-test "$(echo "$printed" | tail -n 1)" = "deliver hello"
+release_example 1
+expect_printed 'send {"id":{"sender":0,"sequence":0},"round":"propose","value":"hello"}
+send {"id":{"sender":0,"sequence":0},"round":"echo","value":"hello"}
+send {"id":{"sender":0,"sequence":0},"round":"ready","value":"hello"}
+deliver hello'
 
-printed=$(run_example 2)
+release_example 2
 for me in 0 1 2 3; do
   test "$(echo "$printed" | sed -n "s/^member $me delivers //p" | tr '\n' ' ')" = "tea jam "
 done
