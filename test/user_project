@@ -17,9 +17,11 @@ cleanly() {
 }
 
 # Releases the program on standard input. It sets `printed` to what the release prints, which has to
-# be what an ordinary build does.
+# be what an ordinary build does. Pass `accept` if it saves types of its own, since Stet has any
+# such program record them first.
 release() {
   cat > src/main.stet
+  if [ "${1-}" = accept ]; then cleanly stet accept; fi
   cleanly stet release
   cleanly stet build
   printed=$(out/main)
