@@ -1,7 +1,7 @@
 # Notes
 
 ## Open questions about the spec
-None.
+- Should a program have to run `stet accept` before its release, if it stores entries or snapshots whose payload is its own record or variant? It does now. Stet asks that of any type that's written as bytes. For JSON it's because Entry and Snapshot say `is_saved`, without which a change to the payload's type could make a journal unreadable with no warning.
 
 ## Rules that must always hold
 Rules 1 to 4 and 11 suppose that no more members are faulty than the group states. Rules 3 and 11 also suppose that the channels do what README.md asks of them.
@@ -19,6 +19,8 @@ Rules 1 to 4 and 11 suppose that no more members are faulty than the group state
 11. However many messages were lost, honest members that keep catching up, and keep their past deliveries, all deliver every honest member's broadcast, and any that one of them delivered.
 12. A restored member answers every later call exactly as the original would have.
 13. No stored data makes reading or restoring it panic.
+14. Nothing that a peer sends makes a member panic.
+15. The package installs cleanly, and a program that uses it can be released, with any calls and any payload. It needs no permission, trust or proofs for that, and gives the same answers as an ordinary build.
 
 ## Other rules
 - A member is ready with a value once more than (size + faults) / 2 members have echoed it, or more than `faults` are ready with it. It delivers once more than 2 * faults are ready.

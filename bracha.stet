@@ -7,8 +7,6 @@ pub module
 
 part catching_up, restoring, proofs/member, proofs/restoring
 
-must only panic explicitly
-
 import ./group
 import ./instance { Instance }
 import ./messages

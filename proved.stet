@@ -5,6 +5,10 @@
 
 part proofs/network, proofs/progress, proofs/delivery, proofs/saver
 
+// This covers the whole package, by the import below. It can't go in bracha.stet, since each user's
+// release would then have to prove the guards too, and rejects those that rest on Member's claims.
+must only panic explicitly
+
 import ./bracha {
   BroadcastId, Delivery, Entry, Group, Member, Message, Misbehavior, Output, Restored, Round,
   Snapshot,
@@ -279,4 +283,13 @@ pub fn Observer.broadcast(edit self, value: Int) {
 pub fn Observer.receive(edit self, from: Int, message: Message<Int>) {
   output = @member.receive(from, message) catch _ { return }
   @reports += output.misbehavior
+}
+
+// A guard is only proved for the payloads that this file uses, and the rest of it uses Int.
+pub fn broadcast_text(edit member: Member<Text>, value: Text) -> Output<Text> {
+  member.broadcast(value)
+}
+
+pub fn receive_text(edit member: Member<Text>, from: Int, message: Message<Text>) -> Output<Text> {
+  member.receive(from, message)
 }
