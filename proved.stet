@@ -285,11 +285,32 @@ pub fn Observer.receive(edit self, from: Int, message: Message<Int>) {
   @reports += output.misbehavior
 }
 
+// The `must` line allows the guards on counts. They can't fail either, while a member's counts are
+// within this limit. Restoring leaves them far below it, whatever was stored.
+const safe_count = 3 << 61
+
+pub fn restore_anything(
+  group: Group,
+  me: Int,
+  snapshot: Snapshot<Int>,
+  entries: [Entry<Int>],
+) -> Member<Int> {
+  claim if succeeds { result.has_counts_within(safe_count - (1 << 60)) }
+
+  Member.restore(group, me, snapshot, entries).member
+}
+
 // A guard is only proved for the payloads that this file uses, and the rest of it uses Int.
 pub fn broadcast_text(edit member: Member<Text>, value: Text) -> Output<Text> {
+  proved require member.has_counts_within(safe_count)
+  claim never panics
+
   member.broadcast(value)
 }
 
 pub fn receive_text(edit member: Member<Text>, from: Int, message: Message<Text>) -> Output<Text> {
+  proved require member.has_counts_within(safe_count)
+  claim never panics
+
   member.receive(from, message)
 }

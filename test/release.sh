@@ -94,3 +94,31 @@ expect_printed '0 deliveries, 0 reports
 broadcast 1, entry 2
 0 deliveries, 0 reports
 broadcast 1, entry 2'
+
+# A member carries on from the highest counts that restoring accepts, with the widest window.
+release <<'END'
+import you/bracha { BroadcastId, Group, Member, Message, Snapshot }
+
+fn main() {
+  (group, count) = (Group.new(size: 2, faults: 0, window: 1 << 56), 1 << 62)
+  snapshot = Snapshot<Text> {
+    ..Member<Text>.new(group, 0).snapshot(),
+    last_entry: count,
+    next_sequence: count,
+    delivered: [count, count],
+  }
+
+  var member = Member.restore(group, 0, snapshot, []).member
+  _ = member.broadcast("tea")
+  for sequence in [0, count, count + group.window, Int.max_value()] {
+    ready = Message<Text> { id: BroadcastId { sender: 1, sequence }, round: :ready, value: "jam" }
+    _ = member.receive(1, ready) catch _ { Console.print("too early") }
+  }
+
+  Console.print("{member.last_entry - count} entries, {member.delivered[1] - count} delivered")
+  Console.print("{member.answer([count, count], _ => none).messages.size} messages")
+}
+END
+expect_printed 'too early
+3 entries, 1 delivered
+3 messages'
