@@ -51,6 +51,11 @@ That prints a proposal, an echo and a ready message, and then `deliver hello`. d
 
 A payload can be any type that can be a Map's key, such as text, bytes, integers, and records or lists of them. Send one that has floats or Maps as bytes. A message, a journal entry and a snapshot can be written as JSON or bytes if the payload can.
 
+## Releasing
+`stet release` needs no permission, trust or proofs for the package. `stet add` notes that the package has unproved guards and a loop that may not end. Those are proved here, as below, and not again in your project, where the guards stay as tests at run time. So the package can't meet a `must not panic` or a `must terminate` of yours.
+
+If you store entries or snapshots whose payload is a record or a variant of your own, Stet asks you to run `stet accept` first, as for any type that you save.
+
 ## Restarting and catching up
 ```stet
 import you/bracha { BroadcastId, Delivery, Entry, Group, Member, Output, Snapshot }
@@ -206,8 +211,12 @@ Of restarting and catching up, also however many members lie:
 - Restoring ends and doesn't panic, whatever it's given. Any member that it returns keeps to the limit on state.
 - An answer has just the messages and the unavailable broadcasts that are described above. A position is refused exactly when it has the wrong length or a negative count.
 
+Of panics, whatever a peer sends and whatever was stored:
+- No index in the package is out of range, and nothing overflows, unless it's a count that goes up by one.
+- `broadcast` and `receive` don't panic at all while the member's counts are at most 3 × 2^61. A restored member's are at least 2^60 below that.
+
 Where the proofs stop:
-- They're checked with Int payloads, and those in the second list with Text too.
+- They're checked with Int payloads, and those in the second list with Text too. The one that `broadcast` and `receive` don't panic at all is only checked with Text.
 - They suppose that a channel names the true author of each message, and doesn't change it. They don't say when your channels will have done their part, or how long a delivery takes.
 - The one that a restored member is the same supposes that its counts are at most 2^61, and leaves out how a Map's hash table is laid out. Those about answers suppose that `past_delivery` doesn't fail.
 - They cover calls that return. A call panics if memory runs out, and a count that overflows is caught at run time.
@@ -221,3 +230,4 @@ Where the proofs stop:
 - That the default window is 64.
 - The order of the messages that a call returns, what the failures of `Group.new` and `Member.new` hold, and exactly which values an equivocation lists. What a member returns is also compared with a plain model's, with up to 4 faults and a window of 1 or 2.
 - That messages, entries and snapshots read back from JSON and from bytes, and that reading damaged ones doesn't panic.
+- That the package installs in a new project, and that programs there release and print what an ordinary build does. It's tested with the examples above, with each call, and with over a dozen types of payload.
