@@ -158,12 +158,11 @@ pub fn Member.receive(edit self, from: Int, message: Message<T>) -> Output<T>
   }
 
   // No message is dropped. It's on record, or its author is reported, or its broadcast was
-  // delivered more than a window ago.
+  // delivered and forgotten.
   claim if succeeds and from != @me {
     @holds(from, message)
       or (any report in result.misbehavior { @has_seen_offense(from, message, report) })
-      or (@group.has(message.id.sender)
-        and message.id.sequence < @delivered[message.id.sender] - @group.window)
+      or (old self).has_forgotten(message.id)
   }
 
   // A contradiction of anything on record is always reported.
@@ -254,8 +253,11 @@ fn Member.is_too_early(self, id: BroadcastId) -> Bool {
 
 // A broadcast is kept for a window after its delivery, to catch late contradictions. The others
 // need nothing more from this member, since it said that it was ready before it delivered.
+//
+// This goes by what the member holds, since a window that has been raised reaches back over
+// broadcasts that are already gone. If it took one of those for new, it could contradict itself.
 internal fn Member.has_forgotten(self, id: BroadcastId) -> Bool {
-  @group.has(id.sender) and id.sequence < @delivered[id.sender] - @group.window
+  @group.has(id.sender) and id.sequence < @delivered[id.sender] and not @instances.has(id)
 }
 
 // The value that this member has on record from another, or from itself, in one round.

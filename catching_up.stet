@@ -103,16 +103,19 @@ fn Member.broadcasts_after(self, position: [Int]) -> List<BroadcastId> {
           and (@instances.has(id) or (@has_forgotten(id) and id.sender < sender)))
     }
 
-    first_remembered = @delivered[sender] - @group.window
-    if count >= first_remembered { continue }
+    if count >= @delivered[sender] { continue }
     spec earlier = ids
-    for offset in 0..min(first_remembered - count, @group.window) {
+    for offset in 0..min(@delivered[sender] - count, @group.window) {
       invariant every id: BroadcastId {
         ids.has(id)
-          == (earlier.has(id) or (id.sender == sender and count <= id.sequence < count + offset))
+          == (earlier.has(id)
+            or (id.sender == sender
+              and count <= id.sequence < count + offset
+              and @has_forgotten(id)))
       }
 
-      ids.push(BroadcastId { sender, sequence: count + offset })
+      missed = BroadcastId { sender, sequence: count + offset }
+      if @has_forgotten(missed) { ids.push(missed) }
     }
   }
 

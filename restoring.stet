@@ -161,7 +161,7 @@ fn Member.from_snapshot(group: Group, me: Int, snapshot: Snapshot<T>) -> Member<
 
     id = saved.id
     if not member.may_exist(id) or member.instances.has(id) { return none }
-    if member.is_too_early(id) or member.has_forgotten(id) { return none }
+    if not (-group.window <= id.sequence - delivered[id.sender] < group.window) { return none }
     member.instances[id] = try Instance.restore(group, me, saved)
   }
 

@@ -49,10 +49,15 @@ spec fn Member.has_accepted(self, delivery: Delivery<T>) -> Bool {
   @instances.get(delivery.id) is some(instance) and instance.accepted() == delivery.value
 }
 
-// The only change to its records is that some broadcasts are forgotten, which had been delivered.
+// Whether a broadcast was delivered more than a window ago.
+internal spec fn Member.has_outlived(self, id: BroadcastId) -> Bool {
+  @group.has(id.sender) and id.sequence < @delivered[id.sender] - @group.window
+}
+
+// The only change to its records is that some broadcasts are forgotten, which it has outlived.
 spec fn Member.has_only_forgotten(self, before: Member<T>) -> Bool {
   @me == before.me and @next_sequence == before.next_sequence and every id: BroadcastId {
-    if @has_forgotten(id) {
+    if @has_outlived(id) {
       not @instances.has(id)
     } else {
       identical(@instances.get(id), before.instances.get(id))
@@ -132,12 +137,20 @@ internal spec fn Member.has_kept_up(self, output: Output<T>, before: Member<T>) 
     }
   }
 
+  // It only forgets a broadcast a whole window after delivering it.
+  forgets_late = every id: BroadcastId {
+    if @has_forgotten(id) { before.has_forgotten(id) or @has_outlived(id) }
+  }
+
   // It only delivers what enough members are ready with for all the others to follow.
   delivers_on_quorum = every delivery in output.deliveries {
     @support(Message { id: delivery.id, round: :ready, value: delivery.value }) > 2 * @group.faults
   }
 
-  loses_nothing and delivers_on_quorum and (@is_caught_up() or not before.is_caught_up())
+  loses_nothing
+    and forgets_late
+    and delivers_on_quorum
+    and (@is_caught_up() or not before.is_caught_up())
 }
 
 // Whether a message is itself the offense that a report says it is.

@@ -78,6 +78,16 @@ test "a snapshot may reach the limit on state" {
   expect restore(snapshot, window: 2).snapshot() == snapshot
 }
 
+test "a delivered broadcast that a snapshot leaves out is forgotten, even within the window" {
+  var snapshot = full_snapshot()
+  expect snapshot.broadcasts.remove(0).id.sequence == 3
+
+  var member = restore(snapshot, window: 2)
+  expect member.receive(3, message(:propose, 3, 3, "coffee")) == Output {}
+  expect member.answer([0, 0, 0, 3], _ => "tea").messages
+    == [message(:ready, 3, 3, "tea"), message(:ready, 3, 4, "tea")]
+}
+
 type Damage =
   | forgotten_broadcast
   | early_broadcast
