@@ -7,7 +7,7 @@ part of bracha
 const max_count = 1 << 62
 
 pub type RestoreError =
-  // The snapshot has another size, number of faults or window.
+  // The snapshot has another size or number of faults, or a larger window.
   | other_group
   // The snapshot or an entry is another member's.
   | other_member
@@ -19,7 +19,7 @@ pub type RestoreError =
 RestoreError is Shown {
   fn text(self) -> Text {
     match self {
-      :other_group => "the snapshot has another size, number of faults or window"
+      :other_group => "the snapshot has another size or number of faults, or a larger window"
       :other_member => "the stored data is another member's"
       :out_of_turn(due) => "entry {due} was due next in the journal"
       :damaged => "the stored data is damaged"
@@ -53,6 +53,9 @@ pub fn Member.snapshot(self) -> Snapshot<T> {
 
 // Brings a member back as it was after its last entry. Those that the snapshot covers are skipped,
 // and the rest have to follow on from it.
+//
+// The group's window may be larger than the snapshot's. All the entries are applied with the new
+// one, since any of them may have been made after an earlier restore had raised it.
 pub fn Member.restore(
   group: Group,
   me: Int,
@@ -63,10 +66,11 @@ pub fn Member.restore(
   claim never panics
 
   // It accepts a sound snapshot and entries that follow on from it.
-  spec is_same_group = (snapshot.size, snapshot.faults, snapshot.window)
-    == (Int(group.size), Int(group.faults), Int(group.window))
+  spec fits_group = snapshot.size == group.size
+    and snapshot.faults == group.faults
+    and snapshot.window <= group.window
   claim if group.has(me)
-      and is_same_group
+      and fits_group
       and snapshot.member == me
       and Member.from_snapshot(group, me, snapshot) is some(saved)
       and saved.with_journal(entries) is some(expected) {
@@ -76,7 +80,7 @@ pub fn Member.restore(
   if not group.has(me) { fail NotAMember { member: me } }
   if snapshot.size != group.size
       or snapshot.faults != group.faults
-      or snapshot.window != group.window {
+      or snapshot.window > group.window {
     fail RestoreError.other_group
   }
 
@@ -121,9 +125,10 @@ inline fn Member.replay(edit self, entry: Entry<T>) -> Output<T>? {
   if output.entry == entry { output } else { none }
 }
 
-// Returns none if the member would break its type's claims, which include the limit on state.
+// Returns none if the member would break its type's claims, which include the limit on state. That
+// goes by the snapshot's own window, so that a larger one can't hide any damage.
 fn Member.from_snapshot(group: Group, me: Int, snapshot: Snapshot<T>) -> Member<T>? {
-  require group.has(me)
+  require group.has(me) and snapshot.window <= group.window
   claim if result is some(member) {
     member.group == group
       and member.me == me
@@ -140,12 +145,13 @@ fn Member.from_snapshot(group: Group, me: Int, snapshot: Snapshot<T>) -> Member<
     }
   }
 
-  Snapshot { last_entry, next_sequence, delivered, .. } = snapshot
+  Snapshot { window, last_entry, next_sequence, delivered, .. } = snapshot
+  if window < 1 { return none }
   if not (is_count(last_entry) and is_count(next_sequence) and delivered.all(is_count)) {
     return none
   }
 
-  if delivered.size != group.size or not (0 <= next_sequence - delivered[me] <= group.window) {
+  if delivered.size != group.size or not (0 <= next_sequence - delivered[me] <= window) {
     return none
   }
 
@@ -161,7 +167,7 @@ fn Member.from_snapshot(group: Group, me: Int, snapshot: Snapshot<T>) -> Member<
 
     id = saved.id
     if not member.may_exist(id) or member.instances.has(id) { return none }
-    if not (-group.window <= id.sequence - delivered[id.sender] < group.window) { return none }
+    if not (-window <= id.sequence - delivered[id.sender] < window) { return none }
     member.instances[id] = try Instance.restore(group, me, saved)
   }
 

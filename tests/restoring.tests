@@ -132,7 +132,7 @@ fn damage(edit snapshot: Snapshot<Text>, kind: Damage) {
 test "a snapshot is refused if it's beyond the limit on state, or breaks the protocol's rules" {
   var snapshot = full_snapshot()
   damage(edit snapshot, each(Damage.all))
-  expect restore(snapshot, window: 2) fails RestoreError.damaged
+  expect restore(snapshot, window: Size(each(2, 3, 64))) fails RestoreError.damaged
 }
 
 const tea = Delivery<Text> { id: BroadcastId { sender: 0, sequence: 0 }, value: "tea" }
