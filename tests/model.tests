@@ -19,6 +19,8 @@ type Model {
   delivered: List<BroadcastId> = [],
   exposed: List<BroadcastId> = [],
   misquotes: List<Statement> = [],
+  // What it had forgotten as of the snapshot that its window was last raised from.
+  lost: List<BroadcastId> = [],
 }
 
 fn Model.value(self, from: Int, id: BroadcastId, round: Round) -> Int? {
@@ -33,6 +35,10 @@ fn Model.support(self, message: Message<Int>) -> Int {
 
 fn Model.next_delivery(self, sender: Int) -> BroadcastId {
   BroadcastId { sender, sequence: @delivered.count(id => id.sender == sender) }
+}
+
+fn Model.has_forgotten(self, id: BroadcastId) -> Bool {
+  id.sequence < @next_delivery(id.sender).sequence - @window or @lost.has(id)
 }
 
 // Returns none for a broadcast that's too early.
@@ -59,9 +65,8 @@ fn Model.receive(edit self, from: Int, message: Message<Int>) -> Output<Int>? {
   }
 
   if message.round == :propose and from != id.sender { return blame(from, message, :impersonation) }
-  next = @next_delivery(id.sender).sequence
-  if id.sequence >= next + @window { return none }
-  if id.sequence < next - @window { return Output {} }
+  if id.sequence >= @next_delivery(id.sender).sequence + @window { return none }
+  if @has_forgotten(id) { return Output {} }
   if @value(from, id, message.round) is some(earlier) {
     return if earlier == message.value {
       Output {}
@@ -139,7 +144,7 @@ fn Model.say_once(edit self, message: Message<Int>, edit output: Output<Int>) {
 
 // Its user keeps two of every three deliveries.
 fn Model.past_delivery(self, id: BroadcastId) -> Int? {
-  expect id.sequence < @next_delivery(id.sender).sequence - @window
+  expect @has_forgotten(id)
   if id.sequence % 3 == 1 { none } else { @value(0, id, :ready) }
 }
 
@@ -148,7 +153,7 @@ fn Model.answer(self, position: [Int]) -> Answer<Int> {
   for sender, count in position {
     for sequence in count..count + @window {
       id = BroadcastId { sender, sequence }
-      is_forgotten = sequence < @next_delivery(sender).sequence - @window
+      is_forgotten = @has_forgotten(id)
       if is_forgotten and @past_delivery(id) is none {
         answer.unavailable.push(id)
         continue
@@ -170,6 +175,8 @@ fn Model.answer(self, position: [Int]) -> Answer<Int> {
 // snapshot.
 type Store {
   snapshot: Snapshot<Int>,
+  // What the model had forgotten when the snapshot was taken.
+  forgotten: List<BroadcastId> = [],
   entries: List<Entry<Int>> = [],
   deliveries: List<Delivery<Int>> = [],
   misbehavior: List<Misbehavior<Int>> = [],
@@ -181,23 +188,32 @@ fn Store.add(edit self, output: Output<Int>) {
   @misbehavior += output.misbehavior
 }
 
-fn Store.restart(self, edit member: Member<Int>) {
-  restored = Member.restore(member.group, 0, @snapshot, @entries)
+fn Store.restore(self, group: Group) -> Member<Int> {
+  restored = Member.restore(group, 0, @snapshot, @entries)
   expect restored.deliveries == @deliveries and restored.misbehavior == @misbehavior
-  expect restored.member.snapshot() == member.snapshot()
-  member = restored.member
+  restored.member
+}
+
+fn Store.restart(self, edit member: Member<Int>) {
+  restored = @restore(member.group)
+  expect restored.snapshot() == member.snapshot()
+  member = restored
+}
+
+fn Store.raise(self, edit member: Member<Int>, edit model: Model, window: Size) {
+  raised = @restore(Group.new(member.group.size, member.group.faults, window))
+  expect raised.delivered == member.delivered
+  expect raised.next_sequence == member.next_sequence and raised.last_entry == member.last_entry
+  member = raised
+  model.window = window
+  model.lost = @forgotten
 }
 
 type Faults = Size where it <= 4
 type Spares = Size where it <= 2
 type Window = Size where 1 <= it <= 2
 
-test "a member answers as the model does" (
-  faults: Faults,
-  spares: Spares,
-  window: Window,
-  seed: Int,
-) {
+fn compare_with_model(faults: Faults, spares: Spares, window: Window, has_raises: Bool, seed: Int) {
   size = max(3 * faults + 1 + spares, 2)
   var member = Member<Int>.new(Group.new(size, faults, window), 0)
   var model = Model { size, faults, window }, rng = random.new(seed)
@@ -205,10 +221,14 @@ test "a member answers as the model does" (
   for _ in 0..400 {
     // The model knows nothing of restarts, so they mustn't make any difference.
     if rng.below(40) == 0 {
-      store = Store { snapshot: member.snapshot(), entries: store.entries }
+      forgotten = model.delivered.filter(id => model.has_forgotten(id))
+      store = Store { snapshot: member.snapshot(), forgotten, entries: store.entries }
     }
 
     if rng.below(20) == 0 { store.restart(edit member) }
+    if has_raises and rng.below(120) == 0 {
+      store.raise(edit member, edit model, window: member.group.window + 1 + rng.below(2))
+    }
 
     if rng.below(20) == 0 {
       position = member.delivered.map(count => rng.below(count + 3))
@@ -233,4 +253,18 @@ test "a member answers as the model does" (
     expect answer == model.receive(from, message)
     if answer is some(output) { store.add(output) }
   }
+}
+
+test "a member answers as the model does" (
+  faults: Faults,
+  spares: Spares,
+  window: Window,
+  seed: Int,
+) {
+  compare_with_model(faults, spares, window, has_raises: false, seed)
+}
+
+// With few faults, more is delivered and forgotten between one raise and the next.
+test "it does so while its window is raised too" (spares: Spares, window: Window, seed: Int) {
+  compare_with_model(faults: Size(each(0, 1)), spares, window, has_raises: true, seed)
 }

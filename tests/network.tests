@@ -23,6 +23,7 @@ type World {
   rng: random.Rng,
   broadcasts_each: Int = 6,
   has_crashes: Bool = false,
+  has_raises: Bool = false,
   in_flight: List<Packet> = [],
   // The value that each honest member has sent in each round.
   said: Map<(Int, BroadcastId, Round), Int> = Map(),
@@ -57,6 +58,22 @@ fn World.restart(edit self, me: Int) {
     delivery => delivery.id.sequence >= @values(me, delivery.id.sender).size
   )
   @act_on(me, Output { deliveries, misbehavior: restored.misbehavior })
+}
+
+fn World.restart_all(edit self) {
+  for me in 0..@honest.size { @restart(me) }
+}
+
+fn World.raises_now(edit self) -> Bool { @has_raises and @rng.below(10) == 0 }
+
+// Each member gets the new window when it next restarts.
+fn World.raise_window(edit self) {
+  @group = Group.new(@group.size, @group.faults, @group.window + 1 + @rng.below(2))
+}
+
+fn World.save_one(edit self) {
+  saver = @rng.below(@honest.size)
+  @stores[saver] = Store { snapshot: @honest[saver].snapshot() }
 }
 
 // An honest member mustn't contradict itself, even in a message that's then lost.
@@ -167,6 +184,11 @@ fn World.run(edit self) {
     @start_broadcasts()
     @lie()
     _ = @pass_packets(:storm)
+    if @has_raises { @save_one() }
+    if @raises_now() {
+      @raise_window()
+      @restart_all()
+    }
   }
 
   loop {
@@ -200,13 +222,12 @@ fn World.run_with_losses(edit self) {
       if @rng.below(20) < (if packet.to == 0 { 1 } else { 14 }) { _ = @offer(packet) }
     }
 
-    saver = @rng.below(@honest.size)
-    @stores[saver] = Store { snapshot: @honest[saver].snapshot() }
-    if @rng.below(5) == 0 {
-      for me in 0..@honest.size { @restart(me) }
-    }
+    @save_one()
+    if @raises_now() { @raise_window() }
+    if @rng.below(5) == 0 { @restart_all() }
   }
 
+  if @has_raises { @restart_all() }
   @has_crashes = false
   loop {
     before = @honest.sum(member => member.last_entry)
@@ -305,6 +326,30 @@ test "members that crash and lose messages stay honest, and catch up with everyt
 ) {
   group = Group.new(shape.size, shape.faults, window)
   var world = World.new(group, shape.faults, has_queues: false, seed)
+  world.run_with_losses()
+  world.expect_all_delivered()
+}
+
+test "members that raise their window together need no catching up, if nothing is lost" (
+  shape: Shape,
+  window: Window,
+  has_queues: Bool,
+  seed: Int,
+) {
+  var world = World.new(Group.new(shape.size, shape.faults, window), shape.faults, has_queues, seed)
+  world.has_raises = true
+  world.run()
+  world.expect_all_delivered()
+}
+
+test "members that raise their window at different times stay honest, and catch up" (
+  shape: Shape,
+  window: Window,
+  seed: Int,
+) {
+  group = Group.new(shape.size, shape.faults, window)
+  var world = World.new(group, shape.faults, has_queues: false, seed)
+  world.has_raises = true
   world.run_with_losses()
   world.expect_all_delivered()
 }
