@@ -95,7 +95,10 @@ pub fn Member.broadcast(edit self, value: T) -> Output<T> fails TooEarly {
   claim if fails { identical(self, old self) }
   claim if succeeds { @next_sequence == old @next_sequence + 1 }
   claim if succeeds { @has_delivered(result.deliveries, @me, old self) }
-  claim if succeeds { @has_kept_up(result, old self) }
+  claim if succeeds {
+    @has_kept_up(result, old self) and @has_forgotten_on_time(old self)
+  }
+
   claim if succeeds { result.misbehavior.is_empty() }
   claim if succeeds { @has_reported_misquotes(result.misbehavior, old self) }
 
@@ -126,7 +129,10 @@ pub fn Member.receive(edit self, from: Int, message: Message<T>) -> Output<T>
   claim terminates
   claim if fails { identical(self, old self) }
   claim @next_sequence == old @next_sequence
-  claim if succeeds { @has_kept_up(result, old self) }
+  claim if succeeds {
+    @has_kept_up(result, old self) and @has_forgotten_on_time(old self)
+  }
+
   claim if succeeds {
     @has_delivered(result.deliveries, message.id.sender, old self)
   }
@@ -276,6 +282,7 @@ fn Member.record(edit self, from: Int, message: Message<T>) -> Output<T> {
   claim @has_handled(from, message, result, old self) and @holds(from, message)
   claim @has_journaled(from, message, result, old self)
   claim @next_sequence == old @next_sequence and @has_kept_up(result, old self)
+  claim @has_forgotten_on_time(old self)
   claim every report in result.misbehavior {
     @has_seen_misquote(report) or @has_seen_equivocation(report)
   }
@@ -309,7 +316,10 @@ fn Member.record(edit self, from: Int, message: Message<T>) -> Output<T> {
   }
 
   spec updated = @instances[id]
+  prove @has_forgotten_on_time(old self)
   if id.sequence == @delivered[id.sender] { output.deliveries = @deliver(id.sender) }
+  prove @has_forgotten_on_time(old self)
+  prove @has_forgotten_on_time(old self)
 
   // The delivery can't have made it forget this broadcast.
   prove identical(@instances.get(id), some(updated))
@@ -367,6 +377,7 @@ inline fn Member.deliver(edit self, sender: Int) -> List<Delivery<T>> {
   proved require @group.has(sender)
   claim terminates
   claim @has_delivered(result, sender, old self) and @has_only_forgotten(old self)
+  claim @has_forgotten_on_time(old self)
   claim @delivered[sender] <= old @delivered[sender] + @group.window
   claim every delivery in result { @has_accepted(delivery) }
   claim not @can_deliver(sender)
@@ -375,6 +386,7 @@ inline fn Member.deliver(edit self, sender: Int) -> List<Delivery<T>> {
   loop {
     invariant @has_delivered(deliveries, sender, old self)
     invariant @has_only_forgotten(old self)
+    invariant @has_forgotten_on_time(old self)
     invariant every delivery in deliveries { @has_accepted(delivery) }
     invariant @delivered[sender] <= old @delivered[sender] + @group.window
     decreases old @delivered[sender] + @group.window - @delivered[sender]
@@ -382,6 +394,10 @@ inline fn Member.deliver(edit self, sender: Int) -> List<Delivery<T>> {
     id = BroadcastId { sender, sequence: @delivered[sender] }
     value = @instances.get(id)?.accepted() else return deliveries
     deliveries.push(Delivery { id, value })
+
+    // Either of these keeps the count from overflowing.
+    prove @delivered[sender] < old @delivered[sender] + @group.window
+    prove sender != @me or @delivered[sender] < @next_sequence
     @delivered[sender] += 1
     @instances.swap_remove(BroadcastId { sender, sequence: id.sequence - @group.window })
   }

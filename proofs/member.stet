@@ -54,6 +54,13 @@ internal spec fn Member.has_outlived(self, id: BroadcastId) -> Bool {
   @group.has(id.sender) and id.sequence < @delivered[id.sender] - @group.window
 }
 
+// Since `before`, it has forgotten the broadcasts that it has outlived, and no others.
+internal spec fn Member.has_forgotten_on_time(self, before: Member<T>) -> Bool {
+  every id: BroadcastId {
+    @has_forgotten(id) == (before.has_forgotten(id) or @has_outlived(id))
+  }
+}
+
 // The only change to its records is that some broadcasts are forgotten, which it has outlived.
 spec fn Member.has_only_forgotten(self, before: Member<T>) -> Bool {
   @me == before.me and @next_sequence == before.next_sequence and every id: BroadcastId {
@@ -137,20 +144,12 @@ internal spec fn Member.has_kept_up(self, output: Output<T>, before: Member<T>) 
     }
   }
 
-  // It only forgets a broadcast a whole window after delivering it.
-  forgets_late = every id: BroadcastId {
-    if @has_forgotten(id) { before.has_forgotten(id) or @has_outlived(id) }
-  }
-
   // It only delivers what enough members are ready with for all the others to follow.
   delivers_on_quorum = every delivery in output.deliveries {
     @support(Message { id: delivery.id, round: :ready, value: delivery.value }) > 2 * @group.faults
   }
 
-  loses_nothing
-    and forgets_late
-    and delivers_on_quorum
-    and (@is_caught_up() or not before.is_caught_up())
+  loses_nothing and delivers_on_quorum and (@is_caught_up() or not before.is_caught_up())
 }
 
 // Whether a message is itself the offense that a report says it is.
