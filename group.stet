@@ -30,6 +30,11 @@ pub fn Group.new(size: Size, faults: Size, window: Size = 64) -> Group fails Gro
   Group { size, faults, window }
 }
 
+// Whether two groups differ in nothing but their window.
+pub spec fn Group.is_like(self, other: Group) -> Bool {
+  @size == other.size and @faults == other.faults
+}
+
 pub fn Group.has(self, member: Int) -> Bool { 0 <= member < @size }
 
 // How many echoes of a value make a member ready. The familiar 2 * faults + 1 is only enough in a

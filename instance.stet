@@ -60,17 +60,31 @@ pub spec fn Instance.is_saved_as(self, saved: SavedBroadcast<T>) -> Bool {
   @echoes.is_saved_as(saved.echoes) and @readies.is_saved_as(saved.readies)
 }
 
+// Whether two instances differ in nothing but their group's window.
+pub spec fn Instance.is_like(self, other: Instance<T>) -> Bool {
+  @group.is_like(other.group)
+    and @me == other.me
+    and @sender == other.sender
+    and @proposal == other.proposal
+    and identical(@echoes, other.echoes)
+    and identical(@readies, other.readies)
+    and @dissenters == other.dissenters
+}
+
 spec fn Instance.is_for(self, group: Group, me: Int, sender: Int) -> Bool {
-  @group == group and @me == me and @sender == sender
+  @group.is_like(group) and @me == me and @sender == sender
 }
 
 // Returns none if this member couldn't have saved these votes.
 pub fn Instance.restore(group: Group, me: Int, saved: SavedBroadcast<T>) -> Instance<T>? {
   require group.has(me) and group.has(saved.id.sender)
-  claim if result is some(instance) { instance.is_for(group, me, saved.id.sender) }
+  claim if result is some(instance) {
+    instance.group == group and instance.is_for(group, me, saved.id.sender)
+  }
+
   claim every original: Instance<T> {
     if original.is_for(group, me, saved.id.sender) and original.is_saved_as(saved) {
-      identical(result, some(original))
+      result is some(instance) and instance.is_like(original)
     }
   }
 

@@ -3,7 +3,7 @@
 // It runs real Members in a network that an adversary controls. Any run of a group is some series
 // of calls of Network's methods, so Network's claims hold for every group, schedule and lie.
 
-part proofs/network, proofs/progress, proofs/delivery, proofs/saver
+part proofs/network, proofs/progress, proofs/delivery, proofs/saver, proofs/raising
 
 // This covers the whole package, by the import below. It can't go in bracha.stet, since each user's
 // release would then have to prove the guards too, and rejects those that rest on Member's claims.
@@ -232,6 +232,41 @@ pub fn Network.answer(self, me: Int, position: [Int]) -> List<Message<Int>> {
   }
 
   @members[me].answer(position, id => @history.past_delivery(me, id)).messages
+}
+
+// At any time, the honest members may all stop, and be restored from new snapshots with a larger
+// window. Messages that were sent before that may still arrive after it.
+pub fn Network.raise_window(edit self, group: Group) {
+  proved require group.is_like(@history.group) and group.window >= @history.group.window
+  proved require every member in @members { member.has_counts_within(1 << 62) }
+  claim @history.group == group
+
+  history = History { ..@history, group }
+  var members = copy @members
+  for me in 0..members.size {
+    invariant members.size == @members.size
+    invariant every at, member in members {
+      member.me == at
+        and (at >= me
+          or history.liars.has(at)
+          or (history.explains(member) and history.tracks(member)))
+    }
+
+    if history.liars.has(me) { continue }
+    members[me] = raised(@members[me], group)
+    proof raised_member_is_tracked(@history, history, @members[me], members[me])
+  }
+
+  proof raised_history_is_sound(@history, history)
+  self = Network { members, history }
+}
+
+fn raised(member: Member<Int>, group: Group) -> Member<Int> {
+  proved require group.is_like(member.group) and group.window >= member.group.window
+  proved require member.has_counts_within(1 << 62)
+  claim result.group == group and result.is_raised_from(member)
+
+  Member.restore(group, member.me, member.snapshot(), []).member catch _ { never }
 }
 
 fn History.past_delivery(self, me: Int, id: BroadcastId) -> Int? {

@@ -53,3 +53,13 @@ test "a member of the network that's proved about catches up on forgotten broadc
 
   expect network.members[3].delivered == [3, 0, 0, 0]
 }
+
+test "the network that's proved about has room for more once its window is raised" {
+  var network = Network.new(Group.new(4, 1, window: 1), Set.of([3]))
+  for value in 0..2 { network.broadcast(0, value) }
+  expect network.members[0].next_sequence == 1
+
+  network.raise_window(Group.new(4, 1, window: 2))
+  network.broadcast(0, 1)
+  expect network.members[0].next_sequence == 2
+}

@@ -77,6 +77,12 @@ pub fn Member.restore(
     succeeds and identical(result, expected)
   }
 
+  // The member has the given window, and a larger one doesn't hide that a snapshot is beyond its
+  // own.
+  claim if succeeds {
+    result.member.group == group and fits_group and fits_own_window(snapshot, me)
+  }
+
   if not group.has(me) { fail NotAMember { member: me } }
   if snapshot.size != group.size
       or snapshot.faults != group.faults
@@ -91,7 +97,7 @@ pub fn Member.restore(
   var restored = Restored { member }
   for at, entry in entries {
     invariant identical(start.with_journal(entries[..at]), some(restored))
-    invariant restored.member.last_entry <= max_count
+    invariant restored.member.last_entry <= max_count and restored.member.group == group
 
     if entry.member != me { fail RestoreError.other_member }
     if 1 <= entry.number <= snapshot.last_entry { continue }
@@ -134,14 +140,17 @@ fn Member.from_snapshot(group: Group, me: Int, snapshot: Snapshot<T>) -> Member<
       and member.me == me
       and member.last_entry == snapshot.last_entry
       and member.has_counts_within(max_count)
+      and fits_own_window(snapshot, me)
   }
 
   claim every original: Member<T> {
-    if original.group == group
+    if original.group.is_like(group)
         and original.me == me
         and original.is_saved_as(snapshot)
         and original.has_counts_within(max_count) {
-      result is some(member) and member.is_copy_of(original)
+      result is some(member)
+        and member.is_raised_from(original)
+        and (member.is_copy_of(original) or group.window > snapshot.window)
     }
   }
 
@@ -163,6 +172,22 @@ fn Member.from_snapshot(group: Group, me: Int, snapshot: Snapshot<T>) -> Member<
       if original.group == group and original.me == me and original.is_saved_as(snapshot) {
         identical(member.instances.entry_list(), original.instances.entry_list()[..at])
       }
+    }
+
+    invariant every original: Member<T> {
+      if original.group.is_like(group) and original.me == me and original.is_saved_as(snapshot) {
+        (every id, instance in member.instances {
+          original.instances.get(id) is some(held) and instance.is_like(held)
+        })
+      }
+    }
+
+    invariant every id: BroadcastId {
+      member.instances.has(id) == any earlier in 0..at { snapshot.broadcasts[earlier].id == id }
+    }
+
+    invariant every id, _ in member.instances {
+      -window <= id.sequence - delivered[id.sender] < window
     }
 
     id = saved.id

@@ -42,6 +42,50 @@ spec fn Member.is_copy_of(self, original: Member<T>) -> Bool {
     and identical(@instances.entry_list(), original.instances.entry_list())
 }
 
+// Whether this is the original with a window that's at least as large. It has the same counts, and
+// holds just the same broadcasts and votes.
+internal spec fn Member.is_raised_from(self, original: Member<T>) -> Bool {
+  @has_counts_of(original) and every id: BroadcastId {
+    if original.instances.get(id) is some(held) {
+      @instances.get(id) is some(instance) and instance.is_like(held)
+    } else {
+      not @instances.has(id)
+    }
+  }
+}
+
+// Whether it's the same member at the same point, with a window that's at least as large.
+internal spec fn Member.has_counts_of(self, original: Member<T>) -> Bool {
+  @group.is_like(original.group)
+    and @group.window >= original.group.window
+    and @me == original.me
+    and @next_sequence == original.next_sequence
+    and @delivered == original.delivered
+    and @last_entry == original.last_entry
+}
+
+// What the proofs about a network need to know of a raised member.
+internal proof fn Member.raising_keeps_records(self, original: Member<T>) {
+  require @is_raised_from(original)
+  claim every from: Int {
+    every message: Message<T> { @holds(from, message) == original.holds(from, message) }
+  }
+
+  claim every id: BroadcastId { @has_forgotten(id) == original.has_forgotten(id) }
+  claim @is_caught_up() == original.is_caught_up()
+}
+
+// Whether a snapshot keeps to the limit on state that its own window sets.
+spec fn fits_own_window<T: Key + Copy + Owned>(snapshot: Snapshot<T>, me: Int) -> Bool {
+  window = snapshot.window
+  window >= 1
+    and (snapshot.delivered.get(me) is some(own) and snapshot.next_sequence - own <= window)
+    and every saved in snapshot.broadcasts {
+      snapshot.delivered.get(saved.id.sender) is some(count)
+        and count - window <= saved.id.sequence < count + window
+    }
+}
+
 // The member that these entries lead to, and what it delivers and reports on the way.
 internal spec fn Member.with_journal(self, entries: [Entry<T>]) -> Restored<T>? {
   entry = entries.last() else return Restored { member: self }
