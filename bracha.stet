@@ -5,7 +5,7 @@
 
 pub module
 
-part catching_up, restoring, proofs/member, proofs/restoring
+part catching_up, restoring, proofs/member, proofs/restoring, proofs/replaying
 
 import ./group
 import ./instance { Instance }
@@ -109,6 +109,7 @@ pub fn Member.broadcast(edit self, value: T) -> Output<T> fails TooEarly {
   }
 
   claim if succeeds { @has_journaled(@me, proposal, result, old self) }
+  claim if succeeds { @has_recorded(@me, proposal, result, old self) }
   claim if succeeds {
     @has_handled(@me, proposal, result, old self) and result.messages.has(proposal)
   }
@@ -153,6 +154,9 @@ pub fn Member.receive(edit self, from: Int, message: Message<T>) -> Output<T>
       result.entry is none and identical(self, old self)
     }
   }
+
+  claim (succeeds and result.entry is not none) == (old self).would_record(from, message)
+  claim if succeeds and result.entry is not none { @has_recorded(from, message, result, old self) }
 
   // Another member's first echo or ready in a round is counted, if its broadcast is in the window.
   claim if succeeds
@@ -296,6 +300,8 @@ fn Member.record(edit self, from: Int, message: Message<T>) -> Output<T> {
   } else {
     every reply in result.messages { reply.round != :propose }
   }
+
+  claim @has_recorded(from, message, result, old self)
 
   @last_entry += 1
   entry = Entry { member: @me, number: @last_entry, from, message }

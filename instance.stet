@@ -183,6 +183,24 @@ pub fn Instance.hear(edit self, member: Int, round: Round, value: T) -> List<Rou
   replies
 }
 
+// A claim can't call `hear` itself, since that edits its instance.
+pub fn Instance.after_hearing(self, member: Int, round: Round, value: T) -> Instance<T>? {
+  if not @group.has(member) or @statement(member, round) is not none { return none }
+  if (if round == :propose { member != @sender } else { member == @me }) { return none }
+  var next = self
+  _ = next.hear(member, round, value)
+  next
+}
+
+// The window makes no difference to what an instance does with a statement.
+pub proof fn Instance.hears_alike(self, other: Instance<T>, member: Int, round: Round, value: T) {
+  require @is_like(other)
+  claim if @after_hearing(member, round, value) is some(mine)
+      and other.after_hearing(member, round, value) is some(theirs) {
+    mine.is_like(theirs)
+  }
+}
+
 // The value to deliver, once enough members are ready with it. This member is always one of them,
 // since it joins in before there are that many.
 pub fn Instance.accepted(self) -> read T? {

@@ -11,7 +11,7 @@ must only panic explicitly
 
 import ./bracha {
   BroadcastId, Delivery, Entry, Group, Member, Message, Misbehavior, Output, Restored, Round,
-  Snapshot,
+  RestoreError, Snapshot, Step,
 }
 
 data Packet { from: Int, message: Message<Int> }
@@ -239,6 +239,7 @@ pub fn Network.answer(self, me: Int, position: [Int]) -> List<Message<Int>> {
 pub fn Network.raise_window(edit self, group: Group) {
   proved require group.is_like(@history.group) and group.window >= @history.group.window
   proved require every member in @members { member.has_counts_within(1 << 62) }
+  claim never panics
   claim @history.group == group
 
   history = History { ..@history, group }

@@ -34,6 +34,17 @@ test "the saver that's proved about is restored with a delivery from its journal
   expect restored.deliveries == [Delivery { id: ready.id, value: 42 }]
 }
 
+test "the saver that's proved about is raised twice from one snapshot" {
+  var saver = Saver.new(Group.new(4, 1, window: 1), 0)
+  for window in [2, 3] {
+    for value in 0..5 { saver.broadcast(value) }
+    saver.raise_window(Group.new(4, 1, Size(window)))
+  }
+
+  for value in 0..5 { saver.broadcast(value) }
+  expect saver.snapshot.window == 1 and saver.restart().member.next_sequence == 3
+}
+
 test "a member of the network that's proved about catches up on forgotten broadcasts" {
   var network = Network.new(Group.new(4, 1, window: 1), Set())
   var passed = 0

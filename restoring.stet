@@ -114,7 +114,7 @@ pub fn Member.restore(
 
 // Makes the call that made an entry. Returns none if that doesn't make the same entry again.
 // It's inline so that proofs see which call it makes.
-inline fn Member.replay(edit self, entry: Entry<T>) -> Output<T>? {
+internal inline fn Member.replay(edit self, entry: Entry<T>) -> Output<T>? {
   claim if result is not none {
     @last_entry == entry.number
       and entry.number == old @last_entry + 1
@@ -133,7 +133,7 @@ inline fn Member.replay(edit self, entry: Entry<T>) -> Output<T>? {
 
 // Returns none if the member would break its type's claims, which include the limit on state. That
 // goes by the snapshot's own window, so that a larger one can't hide any damage.
-fn Member.from_snapshot(group: Group, me: Int, snapshot: Snapshot<T>) -> Member<T>? {
+internal fn Member.from_snapshot(group: Group, me: Int, snapshot: Snapshot<T>) -> Member<T>? {
   require group.has(me) and snapshot.window <= group.window
   claim if result is some(member) {
     member.group == group

@@ -45,12 +45,14 @@ spec fn Member.is_copy_of(self, original: Member<T>) -> Bool {
 // Whether this is the original with a window that's at least as large. It has the same counts, and
 // holds just the same broadcasts and votes.
 internal spec fn Member.is_raised_from(self, original: Member<T>) -> Bool {
-  @has_counts_of(original) and every id: BroadcastId {
-    if original.instances.get(id) is some(held) {
-      @instances.get(id) is some(instance) and instance.is_like(held)
-    } else {
-      not @instances.has(id)
-    }
+  @has_counts_of(original) and every id: BroadcastId { @holds_alike(original, id) }
+}
+
+spec fn Member.holds_alike(self, other: Member<T>, id: BroadcastId) -> Bool {
+  if other.instances.get(id) is some(held) {
+    @instances.get(id) is some(instance) and instance.is_like(held)
+  } else {
+    not @instances.has(id)
   }
 }
 
@@ -96,11 +98,11 @@ internal spec fn Member.with_journal(self, entries: [Entry<T>]) -> Restored<T>? 
 
 // A claim can't call `replay` itself, since that edits its member.
 internal fn Restored.with_entry(self, entry: Entry<T>) -> Restored<T>? {
-  var member = @member
+  var member = copy @member
   output = try member.replay(entry)
   Restored {
     member,
-    deliveries: @deliveries + output.deliveries,
-    misbehavior: @misbehavior + output.misbehavior,
+    deliveries: copy @deliveries + output.deliveries,
+    misbehavior: copy @misbehavior + output.misbehavior,
   }
 }

@@ -4,18 +4,23 @@ part of proved
 
 // A real member that anyone may tell anything, and whose user stores each entry. `live` is that
 // member, with what the calls that made entries have delivered and reported since its snapshot.
+// `start` is the member at its snapshot, but with the window that it has now.
 pub type Saver {
   live: Restored<Int>,
   at_snapshot: Member<Int>,
+  start: Member<Int>,
   snapshot: Snapshot<Int>,
   entries: List<Entry<Int>> = [],
 }
   claim @at_snapshot.is_saved_as(@snapshot)
-  claim @at_snapshot.group == @live.member.group and @at_snapshot.me == @live.member.me
+  claim @start.is_raised_from(@at_snapshot)
+  claim @start.group == @live.member.group and @start.me == @live.member.me
+  claim identical(@start, @at_snapshot)
+    or identical(Member.from_snapshot(@start.group, @start.me, @snapshot), some(@start))
   claim are_covered(@entries, @live.member) and @at_snapshot.last_entry <= @live.member.last_entry
   claim if @live.member.has_counts_within(1 << 61) {
     @at_snapshot.has_counts_within(1 << 61)
-      and identical(@at_snapshot.with_journal(@entries), some(@live))
+      and identical(@start.with_journal(@entries), some(@live))
   }
 
 // What's stored always restores the very same member, with the same deliveries and reports.
@@ -27,9 +32,29 @@ pub fn Saver.restart(self) -> Restored<Int> {
   Member.restore(@live.member.group, @live.member.me, @snapshot, @entries)
 }
 
+// What's stored restores with any larger window too, and needs no new snapshot afterward. The
+// member keeps its counts and all that it holds, and the deliveries are the same.
+pub fn Saver.raise_window(edit self, group: Group) {
+  proved require group.is_like(@live.member.group) and group.window >= @live.member.group.window
+  proved require @live.member.has_counts_within(1 << 61)
+  claim succeeds and @live.member.group == group
+  claim @live.member.subsumes(old @live.member) and @live.deliveries == old @live.deliveries
+  claim identical(@snapshot, old @snapshot) and @entries == old @entries
+
+  start = Member.from_snapshot(group, @start.me, @snapshot) else fail RestoreError.damaged
+  _ = replay_alike(@start, start, @entries)
+  live = Member.restore(group, @start.me, @snapshot, @entries)
+  self = Saver { ..self, live, start }
+}
+
 pub fn Saver.new(group: Group, me: Int) -> Saver {
   member = Member<Int>.new(group, me)
-  Saver { live: Restored { member }, at_snapshot: member, snapshot: member.snapshot() }
+  Saver {
+    live: Restored { member },
+    at_snapshot: member,
+    start: member,
+    snapshot: member.snapshot(),
+  }
 }
 
 // The user may store a snapshot at any time, and then delete any number of the oldest entries.
@@ -40,6 +65,7 @@ pub fn Saver.save(edit self, first_kept: Int) {
   self = Saver {
     live: Restored { member },
     at_snapshot: member,
+    start: member,
     snapshot: member.snapshot(),
     entries,
   }
