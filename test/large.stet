@@ -29,11 +29,26 @@ fn Run.check(self, answer_size: Int) {
   }
 }
 
+// Raises the window as far as it goes, from the whole journal and from a new snapshot.
+fn Run.check_raising(self, answer_size: Int) {
+  widest = Group.new(@member.group.size, @member.group.faults, window: 1 << 56)
+  for start in [Run.new(@member.group).member.snapshot(), @member.snapshot()] {
+    member = Member.restore(widest, 0, start, @entries).member
+    if member.delivered != @member.delivered or member.last_entry != @member.last_entry {
+      panic("the raised member has other counts")
+    }
+
+    answer = member.answer(List.filled(widest.size, 0), _ => "tea")
+    if answer.messages.size != answer_size { panic("the raised answer has the wrong size") }
+  }
+}
+
 fn many_members() {
   var run = Run.new(Group.new(1_000_000, 333_333))
   run.receive(1, :propose, 0, "tea")
   for from in 1..1_000_000 { run.receive(from, :echo, 0, "tea") }
   run.check(answer_size: 2)
+  run.check_raising(answer_size: 2)
 }
 
 fn many_values() {
@@ -51,6 +66,7 @@ fn many_broadcasts(window: Size) {
   }
 
   run.check(answer_size: min(window, count))
+  run.check_raising(answer_size: count)
 }
 
 fn large_payload() {
@@ -64,6 +80,7 @@ fn large_payload() {
 fn main() {
   many_members()
   many_values()
+  many_broadcasts(window: 1)
   many_broadcasts(window: 100_000)
   many_broadcasts(window: 1 << 56)
   large_payload()
