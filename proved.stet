@@ -321,6 +321,15 @@ pub fn Observer.receive(edit self, from: Int, message: Message<Int>) {
   @reports += output.misbehavior
 }
 
+pub fn Observer.raise_window(edit self, group: Group) {
+  proved require group.is_like(@member.group) and group.window >= @member.group.window
+  proved require @member.has_counts_within(1 << 62)
+
+  member = raised(@member, group)
+  proof member.raising_keeps_records(@member)
+  @member = member
+}
+
 // The `must` line allows the guards on counts. They can't fail either, while a member's counts are
 // within this limit. Restoring leaves them far below it, whatever was stored.
 const safe_count = 3 << 61

@@ -19,6 +19,8 @@ test "the observer that's proved about keeps its report of a misquote" {
   echo = Message<Int> { id: BroadcastId { sender: 0, sequence: 0 }, round: :echo, value: 7 }
   observer.broadcast(42)
   for _ in 0..2 { observer.receive(3, echo) }
+  observer.raise_window(Group.new(4, 1, window: 100))
+  observer.receive(3, echo)
   expect observer.reports == [Misbehavior { member: 3, message: echo, offense: :misquote(42) }]
 }
 
