@@ -44,7 +44,7 @@ That prints a proposal, an echo and a ready message, and then `deliver hello`. d
 | `member.receive(from, message)` | Handles a message. Messages may come in any order, and more than once. |
 | `member.delivered[sender]` | How many of that sender's broadcasts have been delivered. The whole list is the member's *position*. |
 | `member.snapshot()` | Gives its state, which covers its journal entries up to `last_entry`. |
-| `Member.restore(group, me, snapshot, entries)` | Brings a member back, with the deliveries and reports of the entries that it applied. |
+| `Member.restore(group, me, snapshot, entries)` | Brings a member back, with the deliveries and reports of the entries that it applied. The group's window may be larger than the snapshot's. |
 | `member.answer(position, past_delivery)` | Returns the messages that a peer at that position may have lost. |
 
 **Give every member the same `size`, `faults` and `window`.** Members don't compare their groups, so nothing notices a mistake, and a member that's given too few faults can deliver a forged value.
@@ -142,10 +142,10 @@ That prints that each member delivers `tea` and then `jam`, once each.
 
 | Failure | Cause |
 |-|-|
-| `other_group` | The snapshot has another size, number of faults or window. |
+| `other_group` | The snapshot has another size or number of faults, or a larger window. |
 | `other_member` | The snapshot or an entry is another member's. |
 | `out_of_turn(due)` | There's a gap or a repeat where entry `due` should be. |
-| `damaged` | The snapshot is beyond the limit on state or plainly impossible, or an entry in turn wouldn't change the member. |
+| `damaged` | The snapshot is beyond its own window's limit on state or plainly impossible, or an entry in turn wouldn't change the member, as when the given window has no room for it. |
 
 **Restoring doesn't notice damage that leaves plausible data, nor a journal that has lost its end.** Either can make the member a faulty one, so sync what you store, and keep a checksum with it.
 
@@ -154,6 +154,32 @@ That prints that each member delivers `tea` and then `jam`, once each.
 - For one that it has delivered and forgotten, it has a ready of the value that `past_delivery(id)` returns. So keep your deliveries. If that returns none, the broadcast is listed in `answer.unavailable`, and a peer that can't get it from enough others delivers no more of that sender's. If it fails, so does `answer`.
 - Both lists go by sender and then by number, with a proposal before an echo, and an echo before a ready.
 - A position of the wrong length, or with a negative count, fails with a `PositionError`. Any other is answered, even if it's a lie, so limit how often you answer a peer.
+
+## Raising the window
+Stop the members, and restore each one from its latest snapshot and its journal, in a group with a larger window.
+```stet
+import you/bracha { Group, Member }
+
+fn main() {
+  var member = Member<Text>.new(Group.new(size: 4, faults: 1, window: 1), me: 0)
+  snapshot = member.snapshot()
+  entry = member.broadcast("tea").entry else panic("a broadcast always makes an entry")
+
+  // Until "tea" is delivered, a window of 1 has no room for another broadcast.
+  restored = Member.restore(Group.new(size: 4, faults: 1, window: 3), me: 0, snapshot, [entry])
+  member = restored.member  // A real program also acts on restored.deliveries, as after any restart.
+  for value in ["jam", "pie"] {
+    Console.print("{value} is broadcast {member.next_sequence}")
+    _ = member.broadcast(value)
+  }
+}
+```
+That prints `jam is broadcast 1` and `pie is broadcast 2`.
+
+A member keeps its position, its next broadcast's number and its journal's numbering. The new window sets how many of its own broadcasts may be under way, which messages are `TooEarly`, how far an answer reaches, and how long a delivery is remembered from then on. A broadcast that the snapshot had already forgotten stays forgotten, so an answer still gets it from `past_delivery`.
+- **You needn't store a snapshot at once.** The old one and the whole journal since still restore, with the new window or a larger one. Later snapshots name the new window.
+- **Give the new window at every later restart.** A smaller one fails as `other_group` once a snapshot names the new one. Until then, it fails as `damaged` if an entry has no room in it, and may otherwise go unnoticed.
+- **Keep to the snapshot that you raised from, or one that the member has given since.** From an older one, it may come back remembering more than it did. And if you passed over a newer one, that may refuse the later entries as `damaged`.
 
 ## What the channels have to do
 - **Say truly who sent each message.**
@@ -187,6 +213,8 @@ proved.stet runs real members in a network where liars send anything, and honest
 - No honest member reports an honest member for misbehavior.
 - Every honest member delivers an honest member's broadcast, and any that another honest member delivered, once the channels have done their part. That holds for any window, and whatever the liars do.
 
+All four still hold if the honest members raise their window together, each from a new snapshot, at any time and however often.
+
 The channels can do their part for a broadcast in two ways. One is by catching up, however many messages were lost: past deliveries are kept, and each honest member has taken all that the other honest ones would answer to its present position, about that broadcast and its sender's earlier ones. An answer only repeats what its member has sent, so it breaks none of the rules above.
 
 The other is that each honest member has taken each honest message about those broadcasts. A message needn't have been taken if it's `TooEarly`, or if its author had already sent one about the same sender's broadcasts that's `TooEarly`. That's why an ordered stream for one peer and sender is safe to pause. An honest message that's offered is always either taken or `TooEarly`.
@@ -195,7 +223,7 @@ However many members lie:
 - Each sender's broadcasts are delivered in order, once each, with no gaps.
 - Each member counts once per round.
 - A member holds at most two windows of each sender's broadcasts. In each, it holds one proposal, and one echo and one ready from each member, at most.
-- No message from another member is dropped, unless its broadcast was delivered more than a window ago. It's refused as `TooEarly`, or is on record, or is reported.
+- No message from another member is dropped, unless its broadcast was delivered and forgotten. It's refused as `TooEarly`, or is on record, or is reported. A call forgets just the broadcasts that were delivered more than a window ago.
 - A call that delivers a broadcast also delivers all the later ones that were waiting for it.
 - A message that contradicts one that's still on record is reported. So is a proposal in another member's name, and a message about a broadcast that can't exist.
 - Another member's equivocation is reported once, as soon as the observer holds its proposal, and echoes or readies of anything else from more than `faults` members.
@@ -207,8 +235,9 @@ However many members lie:
 
 Of restarting and catching up, also however many members lie:
 - A call makes an entry exactly when it starts a broadcast or puts a new message on record, and otherwise changes nothing. Entries are numbered from 1, with no gaps.
-- Restoring from any of a member's snapshots and all of its later entries succeeds, whether or not older entries come first. It gives the very same member, and the deliveries and reports of those later entries, in order. So a restart is as if nothing had happened, and all of the above holds however often members restart.
-- Restoring ends and doesn't panic, whatever it's given. Any member that it returns keeps to the limit on state.
+- With the window that a member has, restoring from any of its snapshots that name that window and all of its later entries succeeds, whether or not older entries come first. It gives the very same member, and the deliveries and reports of those later entries, in order. So a restart is as if nothing had happened, and all of the above holds however often members restart.
+- Restoring from those succeeds with any larger window too. The member has that window, and the same position, next broadcast's number and last entry, and the deliveries are the same. It holds the same votes in each broadcast that it hadn't forgotten. After that, the old snapshot and the whole journal since restore as a new snapshot would: with that window to the very same member, and with any larger one.
+- Restoring ends and doesn't panic, whatever it's given. Any member that it returns keeps to the limit on state, and its snapshot had a window of at least 1 and kept to that window's limit.
 - An answer has just the messages and the unavailable broadcasts that are described above. A position is refused exactly when it has the wrong length or a negative count.
 
 Of panics, whatever a peer sends and whatever was stored:
@@ -218,12 +247,14 @@ Of panics, whatever a peer sends and whatever was stored:
 Where the proofs stop:
 - They're checked with Int payloads, and those in the second list with Text too. The one that `broadcast` and `receive` don't panic at all is only checked with Text.
 - They suppose that a channel names the true author of each message, and doesn't change it. They don't say when your channels will have done their part, or how long a delivery takes.
-- The one that a restored member is the same supposes that its counts are at most 2^61, and leaves out how a Map's hash table is laid out. Those about answers suppose that `past_delivery` doesn't fail.
+- Those that a restored or raised member is the same suppose that its counts are at most 2^61, and leave out how a Map's hash table is laid out. Those about answers suppose that `past_delivery` doesn't fail.
+- A member that's raised with entries after its snapshot may remember broadcasts that it had forgotten. The first list, and that each misquote is reported once, are only proved for a raise from a new snapshot.
 - They cover calls that return. A call panics if memory runs out, and a count that overflows is caught at run time.
 
 ## What's only tested
 - That channels which keep offering messages do run out of them, with everything delivered. It's tested on groups of up to seven, with liars, delays and windows of 1 to 3 and 64, and with a member that's more than two windows behind.
 - That members which keep exchanging positions do run out of new answers, with everything delivered. It's tested on groups of up to seven, with liars, windows of 1 to 3, lost messages, and crashes before and after an entry is stored.
+- That a group stays honest and delivers everything if its members are raised from older snapshots and their journals, or at different times while they keep catching up. It's tested on groups like those above. That a raise returns the same reports as any restart, and what a raised member answers, are compared with the plain model below.
 - That restoring refuses the wrong group, member or turn, and an entry that changes nothing, and which failure it names.
 - The order of an answer, that it has no repeats, and that `past_delivery` is asked for nothing else.
 - That pausing a whole connection can deadlock. One run shows it, with windows of 1, 2 and 64.

@@ -18,3 +18,7 @@ release_example 2
 for me in 0 1 2 3; do
   test "$(echo "$printed" | sed -n "s/^member $me delivers //p" | tr '\n' ' ')" = "tea jam "
 done
+
+release_example 3
+expect_printed 'jam is broadcast 1
+pie is broadcast 2'
