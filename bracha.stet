@@ -325,7 +325,6 @@ fn Member.record(edit self, from: Int, message: Message<T>) -> Output<T> {
   prove @has_forgotten_on_time(old self)
   if id.sequence == @delivered[id.sender] { output.deliveries = @deliver(id.sender) }
   prove @has_forgotten_on_time(old self)
-  prove @has_forgotten_on_time(old self)
 
   // The delivery can't have made it forget this broadcast.
   prove identical(@instances.get(id), some(updated))

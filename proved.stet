@@ -208,7 +208,6 @@ pub fn Network.receive(edit self, me: Int, from: Int, message: Message<Int>) {
   proof step_is_followed_up(old @history, @history, was, member, packet, output)
   proof step_keeps_receipts(old @history, @history, was, member, message.id.sender, output)
   proof step_is_in_time(old @history, @history, was, member, packet, output)
-  prove @history.is_held_by(member) and @history.has_requests_of(member)
 
   // The call leaves the other members as they were.
   prove every at, other in @members {

@@ -13,9 +13,6 @@ proof fn raised_history_is_sound(before: History, after: History) {
   require after.is_raised_from(before)
   require before.is_sound() and before.is_followed_up() and before.has_readies_in_time()
   claim after.is_sound() and after.is_followed_up() and after.has_readies_in_time()
-
-  prove every message: Message<Int> { after.backers(message) == before.backers(message) }
-  prove after.group.echo_quorum() == before.group.echo_quorum()
 }
 
 proof fn raised_member_is_tracked(
@@ -44,6 +41,8 @@ fn replay_alike(narrow: Member<Int>, wide: Member<Int>, entries: [Entry<Int>]) -
   for at, entry in entries {
     invariant identical(narrow.with_journal(entries[..at]), some(expected))
     invariant identical(wide.with_journal(entries[..at]), some(restored))
+
+    // The wider member keeps in step, and so has room for the next entry too.
     invariant is_alike(restored, expected) and restored.member.group == wide.group
 
     proof prefix_replays(narrow, entries, at + 1)
