@@ -207,17 +207,17 @@ A member never reports itself, however many others lie.
 Not every lie is reported. A false echo or ready isn't, unless it's a misquote, or its author gives a second value in that round. Nor is an equivocation by a sender that proposed nothing to the observer.
 
 ## What's proved
-proved.stet runs real members in a network where liars send anything, and honest messages are delayed, repeated or lost. For a group of any size, with no more liars than it states:
+proved.stet runs real members in a network where liars send anything, and honest messages are delayed, repeated or lost. For a group of any size, with no more liars than it states, and the same `size`, `faults` and `window` at each member:
 - No two honest members deliver different values for one broadcast.
 - What's delivered in an honest member's name is what that member broadcast.
 - No honest member reports an honest member for misbehavior.
 - Every honest member delivers an honest member's broadcast, and any that another honest member delivered, once the channels have done their part. That holds for any window, and whatever the liars do.
 
-All four still hold if the honest members raise their window together, each from a new snapshot, at any time and however often.
+All four still hold if the honest members raise their window together, at any time and however often, so long as each takes a snapshot just before it stops, and is restored from that.
 
-The channels can do their part for a broadcast in two ways. One is by catching up, however many messages were lost: past deliveries are kept, and each honest member has taken all that the other honest ones would answer to its present position, about that broadcast and its sender's earlier ones. An answer only repeats what its member has sent, so it breaks none of the rules above.
-
-The other is that each honest member has taken each honest message about those broadcasts. A message needn't have been taken if it's `TooEarly`, or if its author had already sent one about the same sender's broadcasts that's `TooEarly`. That's why an ordered stream for one peer and sender is safe to pause. An honest message that's offered is always either taken or `TooEarly`.
+The channels can do their part for a broadcast in either of two ways. Both are only about that broadcast and its sender's earlier ones.
+- **By catching up,** however many messages were lost. Each honest member has taken all that the other honest ones would answer to its present position. An answer only repeats what its member has sent, so it breaks none of the rules above.
+- **By losing nothing.** Each honest member has taken each honest message, unless it's `TooEarly`, or comes after one that is, from the same peer and about the same sender. That's why an ordered stream for one peer and sender is safe to pause. An honest message that's offered is always either taken or `TooEarly`.
 
 However many members lie:
 - Each sender's broadcasts are delivered in order, once each, with no gaps.
@@ -235,9 +235,9 @@ However many members lie:
 
 Of restarting and catching up, also however many members lie:
 - A call makes an entry exactly when it starts a broadcast or puts a new message on record, and otherwise changes nothing. Entries are numbered from 1, with no gaps.
-- With the window that a member has, restoring from any of its snapshots that name that window and all of its later entries succeeds, whether or not older entries come first. It gives the very same member, and the deliveries and reports of those later entries, in order. So a restart is as if nothing had happened, and all of the above holds however often members restart.
-- Restoring from those succeeds with any larger window too. The member has that window, and the same position, next broadcast's number and last entry, and the deliveries are the same. It holds the same votes in each broadcast that it hadn't forgotten. After that, the old snapshot and the whole journal since restore as a new snapshot would: with that window to the very same member, and with any larger one.
-- Restoring ends and doesn't panic, whatever it's given. Any member that it returns keeps to the limit on state, and its snapshot had a window of at least 1 and kept to that window's limit.
+- A restart with the same window succeeds, and gives the very same member. It needs a snapshot and all the entries after it, and older entries may come first. So all of the above holds however often members restart, except that restoring returns those later entries' deliveries and reports again, in order. You have to skip the ones that you've acted on.
+- A restart with a larger window succeeds too, and returns the same deliveries. The member has the new window, and keeps its position, its next broadcast's number, its last entry's number and all the votes that it held. It can be restarted or raised again without a new snapshot.
+- Restoring ends and doesn't panic, whatever it's given. Any member that it returns keeps to the limit on state. It refuses a snapshot whose window is below 1, or that's beyond that window's limit.
 - An answer has just the messages and the unavailable broadcasts that are described above. A position is refused exactly when it has the wrong length or a negative count.
 
 Of panics, whatever a peer sends and whatever was stored:
@@ -245,10 +245,12 @@ Of panics, whatever a peer sends and whatever was stored:
 - `broadcast` and `receive` don't panic at all while the member's counts are at most 3 × 2^61. A restored member's are at least 2^60 below that.
 
 Where the proofs stop:
-- They're checked with Int payloads, and those in the second list with Text too. The one that `broadcast` and `receive` don't panic at all is only checked with Text.
+- They're checked with Int payloads, and those under "However many members lie" with Text too. The one that `broadcast` and `receive` don't panic at all is only checked with Text.
 - They suppose that a channel names the true author of each message, and doesn't change it. They don't say when your channels will have done their part, or how long a delivery takes.
-- Those that a restored or raised member is the same suppose that its counts are at most 2^61, and leave out how a Map's hash table is laid out. Those about answers suppose that `past_delivery` doesn't fail.
-- A member that's raised with entries after its snapshot may remember broadcasts that it had forgotten. The first list, and that each misquote is reported once, are only proved for a raise from a new snapshot.
+- Those about answers suppose that `past_delivery` doesn't fail. The first four rules also suppose that it returns each value that was delivered. Nothing checks that, so a wrong value makes the member a liar.
+- Those about restarts suppose that you get back just what you stored, and that the member's counts are at most 2^61. They leave out how a Map's hash table is laid out.
+- Once a member has been raised, they only cover restarts from the snapshot that it was last raised from, or from one that it has given since that raise. After a restart from any other, even a snapshot that names the new window may refuse the later entries as `damaged`.
+- A member that's raised with entries after its snapshot may remember broadcasts that it had forgotten. For such a raise, it's only tested that the first four rules still hold, and it isn't proved that a misquote or an equivocation is still reported just once.
 - They cover calls that return. A call panics if memory runs out, and a count that overflows is caught at run time.
 
 ## What's only tested
