@@ -56,6 +56,14 @@ A payload can be any type that can be a Map's key, such as text, bytes, integers
 
 If you store entries or snapshots whose payload is a record or a variant of your own, Stet asks you to run `stet accept` first, as for any type that you save.
 
+Entries and snapshots include their payload's version, in JSON and in bytes. So a later release upgrades them as it reads them, and an earlier one refuses them. **If you store them inside a type of your own, say `is_saved = true` on that type's line from the start.** Stet only writes versions if the outermost type asks for them, and with JSON it doesn't warn you. A plain list of entries needs nothing.
+
+**Bytes from before this package wrote versions** count as the payload's first version. If yours was already past its first, they'd be upgraded twice, so Stet refuses the release with `old-bytes`. A build with no saved/ can't notice. JSON has always had versions, so carry the data over by way of that:
+1. Keep the earlier package. Add `Json` to the lines of your payload and its older versions, if they lack it.
+2. Stop each member, and have that build rewrite its snapshot and entries as JSON. Check that the JSON restores, and then delete the old bytes, including backups.
+3. Add this package. Stet now prints a `stet accept` command that ends in `Entry:lost`, and one for `Snapshot:lost`. Run it once with both names. Don't vouch for the old bytes with `:same`.
+4. Release, and restore from the JSON. You can store bytes again from then on.
+
 ## Restarting and catching up
 ```stet
 import you/bracha { BroadcastId, Delivery, Entry, Group, Member, Output, Snapshot }
@@ -263,4 +271,5 @@ Where the proofs stop:
 - That the default window is 64.
 - The order of the messages that a call returns, what the failures of `Group.new` and `Member.new` hold, and exactly which values an equivocation lists. What a member returns is also compared with a plain model's, with up to 4 faults and a window of 1 or 2.
 - That messages, entries and snapshots read back from JSON and from bytes, and that reading damaged ones doesn't panic.
+- That a stored payload is read as the version that it was stored with. It's tested with three versions, in both forms and in a series of releases, as are the steps for carrying old bytes over.
 - That the package installs in a new project, and that programs there release and print what an ordinary build does. It's tested with the examples above, with each call, and with over a dozen types of payload.

@@ -42,7 +42,7 @@ pub data Misbehavior<T: Owned> { member: Int, message: Message<T>, offense: Offe
 pub data Entry<T: Owned> { member: Int, number: Int, from: Int, message: Message<T> }
 
 pub Entry<T: Owned + Json> is Json { is_saved = true }
-pub Entry<T: Owned + Bytes<For>> is Bytes
+pub Entry<T: Owned + Bytes<For>> is Bytes { is_saved = true }
 
 // What a call leaves for its caller to do. The entry has to be stored before the rest is acted on.
 // Each message goes to every other member.

@@ -25,4 +25,4 @@ pub data Snapshot<T: Owned> {
 }
 
 pub Snapshot<T: Owned + Json> is Json { is_saved = true }
-pub Snapshot<T: Owned + Bytes<For>> is Bytes
+pub Snapshot<T: Owned + Bytes<For>> is Bytes { is_saved = true }
