@@ -49,6 +49,8 @@ That prints a proposal, an echo and a ready message, and then `deliver hello`. d
 
 **Give every member the same `size`, `faults` and `window`.** Members don't compare their groups, so nothing notices a mistake, and a member that's given too few faults can deliver a forged value.
 
+**Give every member the same type of payload too,** in the same version. Nothing notices a mistake there either, so read "Changing the payload" before you change it.
+
 A payload can be any type that can be a Map's key, such as text, bytes, integers, and records or lists of them. Send one that has floats or Maps as bytes. A message, a journal entry and a snapshot can be written as JSON or bytes if the payload can.
 
 ## Releasing
@@ -189,6 +191,17 @@ A member keeps its position, its next broadcast's number and its journal's numbe
 - **Give the new window at every later restart.** A smaller one fails as `other_group` once a snapshot names the new one. Until then, it fails as `damaged` if an entry has no room in it, and may otherwise go unnoticed.
 - **Keep to the snapshot that you raised from, or one that the member has given since.** From an older one, it may come back remembering more than it did. And if you passed over a newer one, that may refuse the later entries as `damaged`.
 
+## Changing the payload
+**Never change it one member at a time, even to add a field that has a default.** A message doesn't say which version it holds, so each member reads it as its own. If only the sender has a new field, its peers drop that from its JSON, and echo the rest. It then reports them all, and delivers another value than it broadcast.
+
+1. **Write one change for every member.** If a field's type or meaning changes, give the payload a new `version`, an `upgrade` and `is_saved = true`, as `stet doc HOW.migrate` shows. Then run `stet accept`.
+2. **Stop every member before you start any with the new payload.** Broadcasts may still be under way.
+3. **Discard every message in transit,** including answers, and any that are queued or were `TooEarly`. They'd be read with no upgrade. To be sure, have your channels name the payload's version as they connect, and refuse any other. If you send messages as bytes, Stet counts them as saved, and refuses a new version until you run the `stet accept` command that ends in `Message:lost`. That gives up no entry or snapshot.
+4. **Upgrade your past deliveries in the same way.** The package doesn't store those, and a member is a liar if `past_delivery` returns one that wasn't upgraded. Stet does it for you if you've kept them in a type whose line says `is_saved = true`.
+5. **Restore each member, and let them catch up.** That sends again whatever you discarded.
+
+**Keep different values different.** A change that makes two of them equal, such as dropping a field or rounding a number, can get a sound snapshot or journal refused as `damaged`. It only takes one liar's vote that differed in that field. So keep the field, even if you no longer use it.
+
 ## What the channels have to do
 - **Say truly who sent each message.**
 - **Get positions and their answers through in the end.** So long as members keep exchanging positions, a channel may drop any message, even one that's `TooEarly`, and needn't queue anything.
@@ -272,4 +285,5 @@ Where the proofs stop:
 - The order of the messages that a call returns, what the failures of `Group.new` and `Member.new` hold, and exactly which values an equivocation lists. What a member returns is also compared with a plain model's, with up to 4 faults and a window of 1 or 2.
 - That messages, entries and snapshots read back from JSON and from bytes, and that reading damaged ones doesn't panic.
 - That a stored payload is read as the version that it was stored with. It's tested with three versions, in both forms and in a series of releases, as are the steps for carrying old bytes over.
+- That a group which changes its payload together finishes a broadcast that was under way. One run shows it, in each form.
 - That the package installs in a new project, and that programs there release and print what an ordinary build does. It's tested with the examples above, with each call, and with over a dozen types of payload.

@@ -1,6 +1,6 @@
 // What one release of a user's program stores is read by another, with another version of the
 // payload.
-import bracha { BroadcastId, Entry, Group, Member, Message, Output, Snapshot }
+import bracha { BroadcastId, Entry, Group, Member, Message, Output, RestoreError, Snapshot }
 import bytes { Bytes }
 import codec
 import json { Json }
@@ -133,4 +133,34 @@ test "a group that's stopped and upgraded together finishes a broadcast that was
   }
 
   expect receipts.sorted() == [(0, 300), (1, 300), (2, 300), (3, 300)]
+}
+
+// README.md warns of both of these changes.
+data Order is Json { dish: Text, count: Int = 1 }
+data Dish { dish: Text }
+
+Dish is Json { removed = ["count"] }
+
+test "a member that alone has a new field reports its honest peers" {
+  group = Group.new(4, 1)
+  var sender = Member<Order>.new(group, 0), peer = Member<Dish>.new(group, 1)
+  proposal = sender.broadcast(Order { dish: "tea", count: 5 }).messages[0]
+  echo = peer.receive(0, json.decode<Message<Dish>>(json.encode(proposal))).messages[0]
+  reports = sender.receive(1, json.decode<Message<Order>>(json.encode(echo))).misbehavior
+  expect reports.map(report => report.member) == [1]
+}
+
+test "dropping a field gets a snapshot refused if it makes two of its values equal" {
+  group = Group.new(4, 1)
+  var member = Member<Order>.new(group, 0)
+  echo = member.broadcast(Order { dish: "tea" }).messages[1]
+  dish = each("tea", "jam")
+  _ = member.receive(3, Message { ..echo, value: Order { dish, count: 2 } })
+
+  snapshot = json.decode<Snapshot<Dish>>(json.encode(member.snapshot()))
+  if dish == "tea" {
+    expect Member.restore(group, 0, snapshot, []) fails RestoreError.damaged
+  } else {
+    expect Member.restore(group, 0, snapshot, []).member.snapshot() == snapshot
+  }
 }
