@@ -1,7 +1,7 @@
 // Members are saved and restored, from data that's sound and from data that isn't.
 import bracha {
   BroadcastId, Delivery, Entry, Group, Member, Misbehavior, NotAMember, Output, Restored,
-  RestoreError, Round, Snapshot,
+  RestoreError, Round, Snapshot, Votes,
 }
 import bytes
 import json
@@ -133,6 +133,63 @@ test "a snapshot is refused if it's beyond the limit on state, or breaks the pro
   var snapshot = full_snapshot()
   damage(edit snapshot, each(Damage.all))
   expect restore(snapshot, window: Size(each(2, 3, 64))) fails RestoreError.damaged
+}
+
+const no_votes = Votes<Text> { values: [], choices: Map() }
+
+test "a snapshot is refused if it has lost one of its member's own undelivered proposals" {
+  var member = new_member()
+  _ = member.broadcast("tea")
+  var snapshot = member.snapshot()
+  window = Size(each(64, 100))
+  expect restore(snapshot, window).next_sequence == 1
+
+  match each(0..3) {
+    0 => snapshot.broadcasts.clear()
+    1 => snapshot.broadcasts[0].echoes = no_votes
+    else => snapshot.next_sequence = 2
+  }
+
+  expect restore(snapshot, window) fails RestoreError.damaged
+}
+
+test "a snapshot that lacks a huge number of its member's own broadcasts is refused at once" {
+  snapshot = Snapshot { ..new_member(window: 1 << 56).snapshot(), next_sequence: 1 << 56 }
+  expect restore(snapshot, window: 1 << 56) fails RestoreError.damaged
+}
+
+test "a member's own delivered broadcast may be missing, but mayn't lack its echo" {
+  var snapshot = tea_broadcast().member.snapshot()
+  _ = snapshot.broadcasts[0].echoes.choices.swap_remove(0)
+  expect restore(snapshot) fails RestoreError.damaged
+  expect restore(Snapshot { ..snapshot, broadcasts: [] }).delivered == [1, 0, 0, 0]
+}
+
+test "a snapshot is refused if its own votes show that a delivery is overdue" {
+  var member = new_member()
+  for from in [1, 2] { _ = member.receive(from, message(:ready, 1, 0, "tea")) }
+  snapshot = member.snapshot()
+  expect restore(Snapshot { ..snapshot, delivered: [0, 0, 0, 0] }) fails RestoreError.damaged
+  expect restore(Snapshot { ..snapshot, broadcasts: [] }).delivered == [0, 1, 0, 0]
+}
+
+test "a delivery that's waiting for an earlier one isn't overdue" {
+  var member = new_member()
+  for from in [1, 2] { _ = member.receive(from, message(:ready, 1, 1, "jam")) }
+  member = restore(member.snapshot())
+  expect member.delivered == [0, 0, 0, 0]
+
+  deliveries =
+    [1, 2].flat_map(from => member.receive(from, message(:ready, 1, 0, "tea")).deliveries)
+  expect deliveries.map(delivery => delivery.value) == ["tea", "jam"]
+}
+
+test "nor is a value that too many liars are ready with, if the member is ready with another" {
+  var member = new_member()
+  _ = member.receive(1, message(:propose, 1, 0, "tea"))
+  for from in [1, 2] { _ = member.receive(from, message(:echo, 1, 0, "tea")) }
+  for from in [1, 2, 3] { _ = member.receive(from, message(:ready, 1, 0, "jam")) }
+  expect restore(member.snapshot()).delivered == [0, 0, 0, 0]
 }
 
 const tea = Delivery<Text> { id: BroadcastId { sender: 0, sequence: 0 }, value: "tea" }
