@@ -83,6 +83,10 @@ pub fn Member.restore(
     result.member.group == group and fits_group and fits_own_window(snapshot, me)
   }
 
+  // Whatever was stored, the member has no delivery overdue, and can send again each of its own
+  // undelivered proposals.
+  claim if succeeds { result.member.can_carry_on() }
+
   if not group.has(me) { fail NotAMember { member: me } }
   if snapshot.size != group.size
       or snapshot.faults != group.faults

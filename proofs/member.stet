@@ -135,6 +135,19 @@ spec fn Member.can_deliver(self, sender: Int) -> Bool {
     and instance.accepted() is not none
 }
 
+// Whether it has the proposal of each broadcast that it has made, unless that was delivered and
+// forgotten.
+internal spec fn Member.holds_own_proposals(self) -> Bool {
+  every id: BroadcastId {
+    if id.sender == @me and 0 <= id.sequence < @next_sequence {
+      @statement(@me, id, :propose) is not none or @has_forgotten(id)
+    }
+  }
+}
+
+// A member that lacked either of these would be stuck, whatever its peers sent it.
+internal spec fn Member.can_carry_on(self) -> Bool { @is_caught_up() and @holds_own_proposals() }
+
 // What a call mustn't leave undone. The proof that broadcasts get through knows this about it too.
 internal spec fn Member.has_kept_up(self, output: Output<T>, before: Member<T>) -> Bool {
   // It keeps all that it has heard, until it forgets the whole broadcast.
