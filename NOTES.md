@@ -24,6 +24,8 @@ Rules 1 to 4 and 11 suppose that no more members are faulty than the group state
 16. Raising the window keeps a member's position, its next broadcast's number and its journal's numbering.
 17. While the window is never raised, every call answers as it did before windows could be raised, and whatever a member stored then still restores. That's only about undamaged data, and it gives way to rule 18.
 18. A stored payload is never silently read as another version than it was stored with. Bytes that were stored without versions count as the first.
+19. A snapshot of a member whose data was never damaged still restores, if its payload is unchanged or its values stay distinct.
+20. A restored member has no delivery overdue, and can send again each of its own undelivered proposals.
 
 ## Other rules
 - A member is ready with a value once more than (size + faults) / 2 members have echoed it, or more than `faults` are ready with it. It delivers once more than 2 * faults are ready.

@@ -157,6 +157,8 @@ That prints that each member delivers `tea` and then `jam`, once each.
 | `out_of_turn(due)` | There's a gap or a repeat where entry `due` should be. |
 | `damaged` | The snapshot is beyond its own window's limit on state or plainly impossible, or an entry in turn wouldn't change the member, as when the given window has no room for it. |
 
+A snapshot that would leave its member stuck counts as impossible. That's one that lacks any of the member's own undelivered broadcasts, holds any of its own without its own echo, or has the votes to have delivered some sender's next broadcast.
+
 **Restoring doesn't notice damage that leaves plausible data, nor a journal that has lost its end.** Either can make the member a faulty one, so sync what you store, and keep a checksum with it.
 
 **Catching up.** Have each member give its position to every peer, again and again, and not only after a restart. An answer is for that one member, which receives its messages as usual. For each sender, it covers one window of broadcasts, from the position's count.
@@ -259,6 +261,7 @@ Of restarting and catching up, also however many members lie:
 - A restart with the same window succeeds, and gives the very same member. It needs a snapshot and all the entries after it, and older entries may come first. So all of the above holds however often members restart, except that restoring returns those later entries' deliveries and reports again, in order. You have to skip the ones that you've acted on.
 - A restart with a larger window succeeds too, and returns the same deliveries. The member has the new window, and keeps its position, its next broadcast's number, its last entry's number and all the votes that it held. It can be restarted or raised again without a new snapshot.
 - Restoring ends and doesn't panic, whatever it's given. Any member that it returns keeps to the limit on state. It refuses a snapshot whose window is below 1, or that's beyond that window's limit.
+- Whatever was stored, a restored member has no delivery overdue, and holds the proposal of each of its own undelivered broadcasts, so its answers can send those again. Every later call keeps that so.
 - An answer has just the messages and the unavailable broadcasts that are described above. A position is refused exactly when it has the wrong length or a negative count.
 
 Of panics, whatever a peer sends and whatever was stored:

@@ -78,7 +78,7 @@ pub fn Member.new(group: Group, me: Int) -> Member<T> fails NotAMember {
       and every count in result.delivered { count == 0 }
   }
 
-  claim if succeeds { result.is_caught_up() }
+  claim if succeeds { result.can_carry_on() }
 
   if not group.has(me) { fail NotAMember { member: me } }
   Member { group, me, next_sequence: 0, delivered: List.filled(group.size, 0), instances: Map() }
@@ -99,6 +99,7 @@ pub fn Member.broadcast(edit self, value: T) -> Output<T> fails TooEarly {
     @has_kept_up(result, old self) and @has_forgotten_on_time(old self)
   }
 
+  claim if (old self).can_carry_on() { @can_carry_on() }
   claim if succeeds { result.misbehavior.is_empty() }
   claim if succeeds { @has_reported_misquotes(result.misbehavior, old self) }
 
@@ -134,6 +135,7 @@ pub fn Member.receive(edit self, from: Int, message: Message<T>) -> Output<T>
     @has_kept_up(result, old self) and @has_forgotten_on_time(old self)
   }
 
+  claim if (old self).can_carry_on() { @can_carry_on() }
   claim if succeeds {
     @has_delivered(result.deliveries, message.id.sender, old self)
   }

@@ -263,7 +263,7 @@ pub fn Network.raise_window(edit self, group: Group) {
 
 fn raised(member: Member<Int>, group: Group) -> Member<Int> {
   proved require group.is_like(member.group) and group.window >= member.group.window
-  proved require member.has_counts_within(1 << 62)
+  proved require member.has_counts_within(1 << 62) and member.can_carry_on()
   claim result.group == group and result.is_raised_from(member)
 
   Member.restore(group, member.me, member.snapshot(), []).member catch _ { never }
@@ -299,6 +299,8 @@ pub type Observer { member: Member<Int>, reports: List<Misbehavior<Int>> = [] }
   }
   // It has never reported itself.
   claim every report in @reports { report.member != @member.me }
+  // Raising its window needs a snapshot that restores.
+  claim @member.can_carry_on()
   // A misquote can't come on record a second time, since it stays until it's forgotten for good.
   claim every report in @reports {
     if report.offense is :misquote(_) {

@@ -135,8 +135,8 @@ internal inline fn Member.replay(edit self, entry: Entry<T>) -> Output<T>? {
   if output.entry == entry { output } else { none }
 }
 
-// Returns none if the member would break its type's claims, which include the limit on state. That
-// goes by the snapshot's own window, so that a larger one can't hide any damage.
+// Returns none if the member would be stuck, or would break its type's claims. Those include the
+// limit on state, which goes by the snapshot's own window, so that a larger one can't hide damage.
 internal fn Member.from_snapshot(group: Group, me: Int, snapshot: Snapshot<T>) -> Member<T>? {
   require group.has(me) and snapshot.window <= group.window
   claim if result is some(member) {
@@ -144,6 +144,7 @@ internal fn Member.from_snapshot(group: Group, me: Int, snapshot: Snapshot<T>) -
       and member.me == me
       and member.last_entry == snapshot.last_entry
       and member.has_counts_within(max_count)
+      and member.can_carry_on()
       and fits_own_window(snapshot, me)
   }
 
@@ -151,7 +152,8 @@ internal fn Member.from_snapshot(group: Group, me: Int, snapshot: Snapshot<T>) -
     if original.group.is_like(group)
         and original.me == me
         and original.is_saved_as(snapshot)
-        and original.has_counts_within(max_count) {
+        and original.has_counts_within(max_count)
+        and original.can_carry_on() {
       result is some(member)
         and member.is_raised_from(original)
         and (member.is_copy_of(original) or group.window > snapshot.window)
@@ -200,7 +202,24 @@ internal fn Member.from_snapshot(group: Group, me: Int, snapshot: Snapshot<T>) -
     member.instances[id] = try Instance.restore(group, me, saved)
   }
 
-  member
+  if member.is_stuck() { none } else { member }
+}
+
+// Only a new vote for a sender's next broadcast leads to a delivery, and only this member can send
+// its own proposals again. So its peers can't be relied on to make up for either.
+fn Member.is_stuck(self) -> Bool {
+  claim result == not @can_carry_on()
+
+  for id, instance in @instances {
+    if id.sequence == @delivered[id.sender] and instance.accepted() is not none { return true }
+    if id.sender == @me and instance.statement(@me, :propose) is none { return true }
+  }
+
+  for sequence in @delivered[@me]..@next_sequence {
+    if not @instances.has(BroadcastId { sender: @me, sequence }) { return true }
+  }
+
+  false
 }
 
 fn is_count(number: Int) -> Bool { 0 <= number <= max_count }

@@ -40,7 +40,7 @@ spec fn History.has_readies_in_time(self) -> Bool {
 // An honest member holds all that it has taken, has delivered all that it can, and has counts that
 // agree with the history.
 spec fn History.tracks(self, member: Member<Int>) -> Bool {
-  member.is_caught_up()
+  member.can_carry_on()
     and @is_held_by(member)
     and @has_receipts_of(member)
     and @has_requests_of(member)

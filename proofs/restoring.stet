@@ -74,7 +74,7 @@ internal proof fn Member.raising_keeps_records(self, original: Member<T>) {
   }
 
   claim every id: BroadcastId { @has_forgotten(id) == original.has_forgotten(id) }
-  claim @is_caught_up() == original.is_caught_up()
+  claim @can_carry_on() == original.can_carry_on()
 }
 
 // Whether a snapshot keeps to the limit on state that its own window sets.

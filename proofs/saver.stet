@@ -13,6 +13,7 @@ pub type Saver {
   entries: List<Entry<Int>> = [],
 }
   claim @at_snapshot.is_saved_as(@snapshot)
+  claim @at_snapshot.can_carry_on() and @live.member.can_carry_on()
   claim @start.is_raised_from(@at_snapshot)
   claim @start.group == @live.member.group and @start.me == @live.member.me
   claim identical(@start, @at_snapshot)
@@ -87,6 +88,7 @@ fn Saver.replay(self, output: Output<Int>) -> Restored<Int>? { @live.with_entry(
 
 fn Saver.store(edit self, take member: Member<Int>, output: Output<Int>, replayed: Restored<Int>?) {
   proved require member.group == @live.member.group and member.me == @live.member.me
+  proved require member.can_carry_on()
   proved require if output.entry is some(entry) {
     entry.member == member.me
       and entry.number == member.last_entry
