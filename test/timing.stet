@@ -1,5 +1,5 @@
 // Times runs that should take about as long as each other.
-import bracha { Group, Member, Output }
+import bracha { BroadcastId, Group, Member, Message, Output, Round }
 
 // The margin is for a busy machine. Work that grows too fast takes far longer still.
 fn check_time(what: Str, time: Duration, usual: Duration) {
@@ -32,7 +32,63 @@ fn time_turns(has_answers: Bool) -> Duration {
   Clock.monotonic() - start
 }
 
+fn message(round: Round, sender: Int, sequence: Int) -> Message<Int> {
+  Message { id: BroadcastId { sender, sequence }, round, value: 7 }
+}
+
+// It has delivered `count` of each peer's broadcasts, and has one under way at each end of the
+// window. They were accepted last first, so all of them were once under way together.
+fn after_deliveries(count: Size, window: Size) -> Member<Int> {
+  var member = Member<Int>.new(Group.new(4, 1, window), 0)
+  for sender in 1..4 {
+    for sequence in reverse 0..count {
+      for from in [1, 2] { _ = member.receive(from, message(:ready, sender, sequence)) }
+    }
+
+    for ahead in [0, window - 1] {
+      _ = member.receive(sender, message(:propose, sender, count + ahead))
+    }
+  }
+
+  member
+}
+
+type Restart = not_restarted | restarted | raised
+
+fn Restart.apply(self, member: Member<Int>) -> Member<Int> {
+  if self == :not_restarted { return member }
+  group = if self == :raised { Group.new(4, 1, member.group.window * 2) } else { member.group }
+  Member.restore(group, 0, member.snapshot(), []).member
+}
+
+fn time_answers(member: Member<Int>, behind: Int) -> Duration {
+  position = member.delivered.map(count => max(count - behind, 0))
+  expected = 3 * if behind < 0 { 1 } else { behind + 2 }
+  start = Clock.monotonic()
+  for _ in 0..20_000 {
+    if member.answer(position, _ => none).messages.size != expected { panic("the answer is wrong") }
+  }
+
+  Clock.monotonic() - start
+}
+
+// An answer's time doesn't depend on the window, or on how many deliveries the peer already has.
+fn check_answers() {
+  young = after_deliveries(10, window: 10)
+  for window in [100_000, 1 << 40] {
+    aged = after_deliveries(100_000, Size(window))
+    for restart in Restart.all {
+      (small, large) = (restart.apply(young), restart.apply(aged))
+      for behind in [-1, 0, 1, 10] {
+        what = "Answering a peer {behind} behind ({restart.name}, window {window})"
+        check_time(what, time_answers(large, behind), time_answers(small, behind))
+      }
+    }
+  }
+}
+
 fn main() {
+  check_answers()
   check_time(
     "Taking turns with answers",
     time_turns(has_answers: true),

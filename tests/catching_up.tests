@@ -35,6 +35,18 @@ test "an answer is in order, however its messages came about and however far apa
   ]
 }
 
+test "broadcasts at both ends of a huge window are answered, before and after a restart" {
+  var member = new_member(window: 1 << 40)
+  (tea, jam) = (message(:echo, 1, 0, "tea"), message(:echo, 1, (1 << 40) - 1, "jam"))
+  for echo in [jam, tea] { _ = member.receive(1, Message { ..echo, round: :propose }) }
+  if each(false, true) {
+    member = Member.restore(member.group, 0, member.snapshot(), []).member
+  }
+
+  expect member.answer([0, 0, 0, 0], never_asked) == Answer { messages: [tea, jam] }
+  expect member.answer([0, 1, 0, 0], never_asked) == Answer { messages: [jam] }
+}
+
 const letters: List<Text> = ["a", "b", "c", "d", "e"]
 
 // A group with a window of 2, after member 0 has broadcast each letter. Member 3 heard nothing.
