@@ -165,6 +165,7 @@ A snapshot that would leave its member stuck counts as impossible. That's one th
 - For a broadcast that the member remembers, it has all that the member itself has sent.
 - For one that it has delivered and forgotten, it has a ready of the value that `past_delivery(id)` returns. So keep your deliveries. If that returns none, the broadcast is listed in `answer.unavailable`, and a peer that can't get it from enough others delivers no more of that sender's. If it fails, so does `answer`.
 - Both lists go by sender and then by number, with a proposal before an echo, and an echo before a ready.
+- An answer's time grows with the group, the broadcasts under way and those that the peer lacks. It doesn't grow with the window, or with remembered deliveries that the peer already has.
 - A position of the wrong length, or with a negative count, fails with a `PositionError`. Any other is answered, even if it's a lie, so limit how often you answer a peer.
 
 ## Raising the window

@@ -55,6 +55,8 @@ pub type Member<T: Key + Copy + Owned> {
   // The number of its latest journal entry, or 0 if it has made none.
   pub readonly last_entry: Int = 0,
   instances: Map<BroadcastId, Instance<T>>,
+  // The instances that it hasn't delivered, so that an answer needn't look through all the others.
+  under_way: Set<BroadcastId> = Set(),
 }
   claim @group.has(@me) and @delivered.size == @group.size
   claim @delivered[@me] <= @next_sequence and every count in @delivered { count >= 0 }
@@ -68,6 +70,9 @@ pub type Member<T: Key + Copy + Owned> {
   // It holds at most two windows of each sender's broadcasts.
   claim every id, _ in @instances {
     -@group.window <= id.sequence - @delivered[id.sender] < @group.window
+  }
+  claim every id: BroadcastId {
+    @under_way.has(id) == (@instances.has(id) and id.sequence >= @delivered[id.sender])
   }
 
 pub fn Member.new(group: Group, me: Int) -> Member<T> fails NotAMember {
@@ -309,7 +314,11 @@ fn Member.record(edit self, from: Int, message: Message<T>) -> Output<T> {
   entry = Entry { member: @me, number: @last_entry, from, message }
 
   id = message.id
-  edit instance = @instances.get_or_insert_by(id, () => Instance.new(@group, @me, id.sender))
+  edit instance = @instances.get_or_insert_by(id, () => {
+    @under_way.add(id)
+    Instance.new(@group, @me, id.sender)
+  })
+
   was_exposed = instance.shows_equivocation()
   var rounds = instance.hear(from, message.round, message.value)
 
@@ -406,6 +415,7 @@ inline fn Member.deliver(edit self, sender: Int) -> List<Delivery<T>> {
     prove @delivered[sender] < old @delivered[sender] + @group.window
     prove sender != @me or @delivered[sender] < @next_sequence
     @delivered[sender] += 1
+    @under_way.swap_remove(id)
     @instances.swap_remove(BroadcastId { sender, sequence: id.sequence - @group.window })
   }
 }

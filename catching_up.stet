@@ -95,12 +95,12 @@ fn Member.broadcasts_after(self, position: [Int]) -> List<BroadcastId> {
     result.has(id) == (@is_in_window(id, position) and (@instances.has(id) or @has_forgotten(id)))
   }
 
-  var ids = @instances.keys().filter(id => 0 <= id.sequence - position[id.sender] < @group.window)
+  var ids = @under_way.keys().filter(id => 0 <= id.sequence - position[id.sender] < @group.window)
   for sender, count in position {
     invariant every id: BroadcastId {
       ids.has(id)
         == (@is_in_window(id, position)
-          and (@instances.has(id) or (@has_forgotten(id) and id.sender < sender)))
+          and (@under_way.has(id) or (id.sender < sender and id.sequence < @delivered[id.sender])))
     }
 
     if count >= @delivered[sender] { continue }
@@ -108,14 +108,10 @@ fn Member.broadcasts_after(self, position: [Int]) -> List<BroadcastId> {
     for offset in 0..min(@delivered[sender] - count, @group.window) {
       invariant every id: BroadcastId {
         ids.has(id)
-          == (earlier.has(id)
-            or (id.sender == sender
-              and count <= id.sequence < count + offset
-              and @has_forgotten(id)))
+          == (earlier.has(id) or (id.sender == sender and count <= id.sequence < count + offset))
       }
 
-      missed = BroadcastId { sender, sequence: count + offset }
-      if @has_forgotten(missed) { ids.push(missed) }
+      ids.push(BroadcastId { sender, sequence: count + offset })
     }
   }
 

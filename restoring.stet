@@ -200,6 +200,7 @@ internal fn Member.from_snapshot(group: Group, me: Int, snapshot: Snapshot<T>) -
     if not member.may_exist(id) or member.instances.has(id) { return none }
     if not (-window <= id.sequence - delivered[id.sender] < window) { return none }
     member.instances[id] = try Instance.restore(group, me, saved)
+    if id.sequence >= delivered[id.sender] { member.under_way.add(id) }
   }
 
   if member.is_stuck() { none } else { member }

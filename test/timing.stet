@@ -61,9 +61,10 @@ fn Restart.apply(self, member: Member<Int>) -> Member<Int> {
   Member.restore(group, 0, member.snapshot(), []).member
 }
 
-fn time_answers(member: Member<Int>, behind: Int) -> Duration {
+fn time_answers(member: Member<Int>, first_window: Int, behind: Int) -> Duration {
   position = member.delivered.map(count => max(count - behind, 0))
-  expected = 3 * if behind < 0 { 1 } else { behind + 2 }
+  echoes = [0, first_window - 1].count(ahead => 0 <= ahead + behind < member.group.window)
+  expected = 3 * (max(behind, 0) + echoes)
   start = Clock.monotonic()
   for _ in 0..20_000 {
     if member.answer(position, _ => none).messages.size != expected { panic("the answer is wrong") }
@@ -81,7 +82,7 @@ fn check_answers() {
       (small, large) = (restart.apply(young), restart.apply(aged))
       for behind in [-1, 0, 1, 10] {
         what = "Answering a peer {behind} behind ({restart.name}, window {window})"
-        check_time(what, time_answers(large, behind), time_answers(small, behind))
+        check_time(what, time_answers(large, window, behind), time_answers(small, 10, behind))
       }
     }
   }
