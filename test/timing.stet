@@ -1,5 +1,5 @@
 // Times runs that should take about as long as each other.
-import bracha { BroadcastId, Group, Member, Message, Output, Round }
+import bracha { BroadcastId, Entry, Group, Member, Message, Misbehavior, Output, Round }
 
 // The margin is for a busy machine. Work that grows too fast takes far longer still.
 fn check_time(what: Str, time: Duration, usual: Duration) {
@@ -88,7 +88,45 @@ fn check_answers() {
   }
 }
 
+data Times { receiving: Duration, replaying: Duration }
+
+// In each of 8 broadcasts, member 1 tells each member a text of 64 KB that has its number at `at`.
+fn time_equivocations(at: Size) -> Times {
+  var member = Member<Text>.new(Group.new(1000, 333), 0)
+  var entries = List<Entry<Text>>(), reports = List<Misbehavior<Text>>()
+  (snapshot, before, after) = (member.snapshot(), "x".repeat(at), "x".repeat(65_532 - at))
+  start = Clock.monotonic()
+  for sequence in 0..8 {
+    for from in 1..1000 {
+      (round, told) = if from == 1 { (Round.propose, 0) } else { (Round.echo, from) }
+      (id, value) = (BroadcastId { sender: 1, sequence }, "{before}{told.zero_pad(4)}{after}")
+      output = member.receive(from, Message { id, round, value })
+      entries.push(output.entry else panic("each message is new"))
+      reports += output.misbehavior
+    }
+  }
+
+  received = Clock.monotonic()
+  restored = Member.restore(member.group, 0, snapshot, entries)
+  replayed = Clock.monotonic()
+  if entries.size != 7992 or member.delivered[1] != 0 { panic("the member has the wrong counts") }
+  if reports.size != 8
+      or reports.any(report => report.offense is not :equivocation(_))
+      or restored.misbehavior != reports {
+    panic("the reports are wrong")
+  }
+
+  Times { receiving: received - start, replaying: replayed - received }
+}
+
+fn check_equivocations() {
+  (usual, alike) = (time_equivocations(at: 0), time_equivocations(at: 65_532))
+  check_time("Receiving values that begin alike", alike.receiving, usual.receiving)
+  check_time("Replaying them", alike.replaying, usual.replaying)
+}
+
 fn main() {
+  check_equivocations()
   check_answers()
   check_time(
     "Taking turns with answers",
