@@ -88,17 +88,31 @@ fn check_answers() {
   }
 }
 
-data Times { receiving: Duration, replaying: Duration }
+// Member 1 tells each member a text that has that member's number in it. Member 0 hears each of the
+// others vote for theirs in `round`, and gets its own proposal first or last.
+data Lies {
+  size: Size = 1000,
+  broadcasts: Size = 1,
+  padding: Size = 65_532,
+  round: Round = :echo,
+  is_proposal_last: Bool = false,
+}
 
-// In each of 8 broadcasts, member 1 tells each member a text of 64 KB that has its number at `at`.
-fn time_equivocations(at: Size) -> Times {
-  var member = Member<Text>.new(Group.new(1000, 333), 0)
+data Times { receiving: Duration, replaying: Duration, restoring: Duration }
+
+// Each member's number goes at `at` in its text. With none, they all get the same text.
+fn Lies.time(self, at: Size?) -> Times {
+  var member = Member<Text>.new(Group.new(@size, (@size - 1) / 3), 0)
   var entries = List<Entry<Text>>(), reports = List<Misbehavior<Text>>()
-  (snapshot, before, after) = (member.snapshot(), "x".repeat(at), "x".repeat(65_532 - at))
+  (before, after) = ("x".repeat(at else 0), "x".repeat(@padding - (at else 0)))
+  snapshot = member.snapshot()
+
   start = Clock.monotonic()
-  for sequence in 0..8 {
-    for from in 1..1000 {
-      (round, told) = if from == 1 { (Round.propose, 0) } else { (Round.echo, from) }
+  for sequence in 0..@broadcasts {
+    for turn in 1..@size {
+      from = if @is_proposal_last { @size - turn } else { turn }
+      round = if from == 1 { Round.propose } else { @round }
+      told = if from == 1 or at is none { 0 } else { from }
       (id, value) = (BroadcastId { sender: 1, sequence }, "{before}{told.zero_pad(4)}{after}")
       output = member.receive(from, Message { id, round, value })
       entries.push(output.entry else panic("each message is new"))
@@ -109,20 +123,40 @@ fn time_equivocations(at: Size) -> Times {
   received = Clock.monotonic()
   restored = Member.restore(member.group, 0, snapshot, entries)
   replayed = Clock.monotonic()
-  if entries.size != 7992 or member.delivered[1] != 0 { panic("the member has the wrong counts") }
-  if reports.size != 8
+  _ = Member.restore(member.group, 0, member.snapshot(), [])
+  end = Clock.monotonic()
+
+  expected = if at is none { 0 } else { @broadcasts }
+  if member.delivered[1] != 0 { panic("nothing has a quorum of readies") }
+  if reports.size != expected
       or reports.any(report => report.offense is not :equivocation(_))
       or restored.misbehavior != reports {
     panic("the reports are wrong")
   }
 
-  Times { receiving: received - start, replaying: replayed - received }
+  Times { receiving: received - start, replaying: replayed - received, restoring: end - replayed }
 }
 
+fn Times.check(self, what: Str, usual: Times) {
+  check_time("Receiving {what}", @receiving, usual.receiving)
+  check_time("Replaying {what}", @replaying, usual.replaying)
+  check_time("Restoring {what}", @restoring, usual.restoring)
+}
+
+// A vote's time doesn't depend on where the values differ, or on how many of them there are.
 fn check_equivocations() {
-  (usual, alike) = (time_equivocations(at: 0), time_equivocations(at: 65_532))
-  check_time("Receiving values that begin alike", alike.receiving, usual.receiving)
-  check_time("Replaying them", alike.replaying, usual.replaying)
+  for lies in [
+    Lies { broadcasts: 8 },
+    Lies { is_proposal_last: true },
+    Lies { round: :ready },
+    Lies { round: :ready, is_proposal_last: true },
+  ] {
+    usual = lies.time(at: 0)
+    for at in [lies.padding / 2, lies.padding] { lies.time(at).check("{lies} at {at}", usual) }
+  }
+
+  crowd = Lies { size: 200_000, padding: 0 }
+  crowd.time(at: 0).check("{crowd}", usual: crowd.time(at: none))
 }
 
 fn main() {
