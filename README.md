@@ -286,6 +286,7 @@ Where the proofs stop:
 - The order of an answer, that it has no repeats, and that `past_delivery` is asked for nothing else.
 - That pausing a whole connection can deadlock. One run shows it, with windows of 1, 2 and 64.
 - That the default window is 64.
+- How long calls take. Answers are timed with windows of up to 2^40, and 400,000 remembered deliveries. Receiving and restoring are timed with a liar that tells each of 1,000 members another text of 64 KB, and take about as long wherever those differ.
 - The order of the messages that a call returns, what the failures of `Group.new` and `Member.new` hold, and exactly which values an equivocation lists. What a member returns is also compared with a plain model's, with up to 4 faults and a window of 1 or 2.
 - That messages, entries and snapshots read back from JSON and from bytes, and that reading damaged ones doesn't panic.
 - That a stored payload is read as the version that it was stored with. It's tested with three versions, in both forms and in a series of releases, as are the steps for carrying old bytes over.

@@ -142,8 +142,10 @@ pub fn Instance.hear(edit self, member: Int, round: Round, value: T) -> List<Rou
       and (@support(:echo, value) >= @group.echo_quorum()
         or @support(:ready, value) - Int(result.has(:ready)) >= @group.join_quorum()))
 
-  was_counted =
-    @proposal is some(told) and (@echoes.opposes(member, told) or @readies.opposes(member, told))
+  dissents = @proposal is some(told) and told != value
+  was_counted = dissents
+    and @proposal is some(told)
+    and (@echoes.opposes(member, told) or @readies.opposes(member, told))
   var replies = List<Round>()
   match round {
     :propose => {
@@ -157,15 +159,16 @@ pub fn Instance.hear(edit self, member: Int, round: Round, value: T) -> List<Rou
   }
 
   spec heard = @readies
-  has_support = @echoes.support(value) >= @group.echo_quorum()
-    or @readies.support(value) >= @group.join_quorum()
-  if has_support and @readies.vote_of(@me) is none {
+  becomes_ready = @readies.vote_of(@me) is none
+    and (@echoes.support(value) >= @group.echo_quorum()
+      or @readies.support(value) >= @group.join_quorum())
+  if becomes_ready {
     @readies.add(@me, value)
     replies.push(:ready)
   }
 
   // If this member has just joined in, it's a dissenter too.
-  if @proposal is some(told) and told != value {
+  if dissents {
     if not was_counted { @dissenters += 1 }
     if replies.has(:ready) { @dissenters += 1 }
   }

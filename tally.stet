@@ -2,21 +2,17 @@
 
 import ./snapshot { Votes }
 
-// A value is stored once, however many members support it.
-type Candidate<T: Key + Copy + Owned> { value: T, supporters: Size }
-
-// `choices` has the position of each voter's candidate.
+// `candidates` has each value once, with its number of supporters, in the order that they were
+// first heard. `choices` has the position there of each voter's value.
 pub type Tally<T: Key + Copy + Owned> {
   pub readonly group_size: Size,
-  candidates: List<Candidate<T>> = [],
+  candidates: Map<T, Size> = Map(),
   choices: Map<Int, Size> = Map(),
 }
   claim every member, choice in @choices { 0 <= member < @group_size and choice < @candidates.size }
-  claim every j in 0..@candidates.size {
-    every i in 0..j { @candidates[i].value != @candidates[j].value }
-  }
-  claim every at, candidate in @candidates {
-    candidate.supporters == range_list(0, @group_size).count(member => @choices.get(member) == at)
+  claim every at in 0..@candidates.size {
+    @candidates.value_at(at)
+      == range_list(0, @group_size).count(member => @choices.get(member) == at)
   }
   // A tally never holds more values than it has voters.
   claim @candidates.size <= @choices.size
@@ -28,7 +24,7 @@ pub fn Tally.new(group_size: Size) -> Tally<T> {
   Tally { group_size }
 }
 
-pub fn Tally.vote_of(self, member: Int) -> read T? { @candidates[try @choices.get(member)].value }
+pub fn Tally.vote_of(self, member: Int) -> read T? { @candidates.key_at(try @choices.get(member)) }
 
 // Whether a member has voted for some other value than this one.
 pub fn Tally.opposes(self, member: Int, value: T) -> Bool {
@@ -40,7 +36,13 @@ pub fn Tally.support(self, value: T) -> Size {
   // Each member counts once.
   claim result == range_list(0, @group_size).count(member => @vote_of(member) == value)
 
-  @candidates.first_where(candidate => candidate.value == value)?.supporters else 0
+  if @candidates.is_empty() { return 0 }
+  if @is_unanimous_for(value) { @candidates.value_at(0) } else { @candidates.get(value) else 0 }
+}
+
+// Unless someone lies, a round has just one value, which is quicker to compare than to hash.
+fn Tally.is_unanimous_for(self, value: T) -> Bool {
+  @candidates.size == 1 and @candidates.key_at(0) == value
 }
 
 // Whether any value has this many supporters.
@@ -48,8 +50,8 @@ pub fn Tally.reaches(self, quorum: Size) -> Bool {
   require quorum > 0
   claim result == any value: T { @support(value) >= quorum }
 
-  prove every candidate in @candidates { @support(candidate.value) == candidate.supporters }
-  @candidates.any(candidate => candidate.supporters >= quorum)
+  prove every value, supporters in @candidates { @support(value) == supporters }
+  @candidates.any((_, supporters) => supporters >= quorum)
 }
 
 // The values that members have voted for.
@@ -58,7 +60,7 @@ pub fn Tally.values(self) -> List<T> {
     if @vote_of(member) is some(value) { result.has(value) }
   }
 
-  @candidates.map(candidate => candidate.value)
+  @candidates.keys()
 }
 
 // Records a member's vote. Nobody gets a second one.
@@ -74,9 +76,8 @@ pub fn Tally.add(edit self, member: Int, value: T) {
     @support(other) == (old self).support(other) + Int(other == value)
   }
 
-  choice = @candidates.find_where(candidate => candidate.value == value) else @candidates.size
-  if choice == @candidates.size { @candidates.push(Candidate { value, supporters: 0 }) }
-  prove @candidates[choice].supporters < @group_size by {
+  choice = if @is_unanimous_for(value) { 0 } else { @candidates.position_or_insert(value, 0) }
+  prove @candidates.value_at(choice) < @group_size by {
     count_differs_at(
       range_list(0, @group_size),
       member,
@@ -85,11 +86,11 @@ pub fn Tally.add(edit self, member: Int, value: T) {
     )
   }
 
-  @candidates[choice].supporters += 1
+  @candidates.value_at(choice) += 1
   @choices[member] = choice
 
-  prove every at, candidate in @candidates {
-    candidate.supporters == range_list(0, @group_size).count(voter => @choices.get(voter) == at)
+  prove every at in 0..@candidates.size {
+    @candidates.value_at(at) == range_list(0, @group_size).count(voter => @choices.get(voter) == at)
   } by {
     count_differs_at(
       range_list(0, @group_size),
@@ -108,7 +109,7 @@ pub fn Tally.save(self) -> Votes<T> {
 
 pub spec fn Tally.is_saved_as(self, votes: Votes<T>) -> Bool {
   identical(votes.choices, @choices)
-    and votes.values == @candidates.map(candidate => candidate.value)
+    and votes.values == @candidates.entry_list().map(candidate => candidate.key)
 }
 
 // Returns none if no tally could have saved these votes.
@@ -121,9 +122,18 @@ pub fn Tally.restore(group_size: Size, votes: Votes<T>) -> Tally<T>? {
   }
 
   Votes { values, choices } = votes
-  if values.size > choices.size or Set.of(values).size != values.size { return none }
+  if values.size > choices.size { return none }
 
-  var candidates = values.map(value => Candidate { value, supporters: 0 })
+  var candidates = Map<T, Size>()
+  for done, value in values {
+    invariant candidates.size == done
+    invariant every at in 0..done {
+      candidates.key_at(at) == values[at] and candidates.value_at(at) == 0
+    }
+
+    if candidates.put(value, 0) is not none { return none }
+  }
+
   spec var counted: List<Int> = []
   for member, choice in choices {
     invariant every voter: Int {
@@ -131,18 +141,18 @@ pub fn Tally.restore(group_size: Size, votes: Votes<T>) -> Tally<T>? {
     }
 
     invariant candidates.size == values.size
-    invariant every at, candidate in candidates {
-      candidate.value == values[at]
-        and candidate.supporters == range_list(0, group_size)
+    invariant every at in 0..candidates.size {
+      candidates.key_at(at) == values[at]
+        and candidates.value_at(at) == range_list(0, group_size)
           .count(voter => counted.has(voter) and choices.get(voter) == at)
     }
 
     if not (0 <= member < group_size) or choice >= candidates.size { return none }
-    candidates[choice].supporters += 1
+    candidates.value_at(choice) += 1
     spec before = counted
     spec counted += [member]
-    prove every at, candidate in candidates {
-      candidate.supporters
+    prove every at in 0..candidates.size {
+      candidates.value_at(at)
         == range_list(0, group_size).count(voter => counted.has(voter) and choices.get(voter) == at)
     } by {
       count_differs_at(
