@@ -252,18 +252,18 @@ However many members lie:
 - A message that contradicts one that's still on record is reported. So is a proposal in another member's name, and a message about a broadcast that can't exist.
 - Another member's equivocation is reported once, as soon as the observer holds its proposal, and echoes or readies of anything else from more than `faults` members.
 - Every misquote by another member that's on record has been reported exactly once, by the call that brought it on record. Nothing else is reported as a misquote.
-- A call's reports come in the order that's given above.
+- A call's messages come in the order of their rounds, and its reports in the order that's given above.
 - No member reports itself.
 - Each call of `broadcast` and `receive` ends, and one that fails changes nothing. Its `TooEarly` names the broadcast that had no room, and its `NotAMember` names the stranger.
 - A group is refused exactly when it's too small for its faults, or has a window of 0.
 
 Of restarting and catching up, also however many members lie:
 - A call makes an entry exactly when it starts a broadcast or puts a new message on record, and otherwise changes nothing. Entries are numbered from 1, with no gaps.
-- A restart with the same window succeeds, and gives the very same member. It needs a snapshot and all the entries after it, and older entries may come first. So all of the above holds however often members restart, except that restoring returns those later entries' deliveries and reports again, in order. You have to skip the ones that you've acted on.
+- A restart with the same window succeeds, and gives a member that answers every later call just as the original would. It needs a snapshot and all the entries after it, and older entries may come first. So all of the above holds however often members restart, except that restoring returns those later entries' deliveries and reports again, in order. You have to skip the ones that you've acted on.
 - A restart with a larger window succeeds too, and returns the same deliveries. The member has the new window, and keeps its position, its next broadcast's number, its last entry's number and all the votes that it held. It can be restarted or raised again without a new snapshot.
 - Restoring ends and doesn't panic, whatever it's given. Any member that it returns keeps to the limit on state. It refuses a snapshot whose window is below 1, or that's beyond that window's limit.
 - Whatever was stored, a restored member has no delivery overdue, and holds the proposal of each of its own undelivered broadcasts, so its answers can send those again. Every later call keeps that so.
-- An answer has just the messages and the unavailable broadcasts that are described above. A position is refused exactly when it has the wrong length or a negative count.
+- An answer has just the messages and the unavailable broadcasts that are described above, in that order and with no repeats. A position is refused exactly when it has the wrong length or a negative count.
 
 Of panics, whatever a peer sends and whatever was stored:
 - No index in the package is out of range, and nothing overflows, unless it's a count that goes up by one.
@@ -273,7 +273,7 @@ Where the proofs stop:
 - They're checked with Int payloads, and those under "However many members lie" with Text too. The one that `broadcast` and `receive` don't panic at all is only checked with Text.
 - They suppose that a channel names the true author of each message, and doesn't change it. They don't say when your channels will have done their part, or how long a delivery takes.
 - Those about answers suppose that `past_delivery` doesn't fail. The first four rules also suppose that it returns each value that was delivered. Nothing checks that, so a wrong value makes the member a liar.
-- Those about restarts suppose that you get back just what you stored, and that the member's counts are at most 2^61. They leave out how a Map's hash table is laid out.
+- Those about restarts suppose that you get back just what you stored, and that the member's counts are at most 2^61.
 - Once a member has been raised, they only cover restarts from the snapshot that it was last raised from, or from one that it has given since that raise. After a restart from any other, even a snapshot that names the new window may refuse the later entries as `damaged`.
 - A member that's raised with entries after its snapshot may remember broadcasts that it had forgotten. For such a raise, it's only tested that the first four rules still hold, and it isn't proved that a misquote or an equivocation is still reported just once.
 - They cover calls that return. A call panics if memory runs out, and a count that overflows is caught at run time.
@@ -283,11 +283,11 @@ Where the proofs stop:
 - That members which keep exchanging positions do run out of new answers, with everything delivered. It's tested on groups of up to seven, with liars, windows of 1 to 3, lost messages, and crashes before and after an entry is stored.
 - That a group stays honest and delivers everything if its members are raised from older snapshots and their journals, or at different times while they keep catching up. It's tested on groups like those above. That a raise returns the same reports as any restart, and what a raised member answers, are compared with the plain model below.
 - That restoring refuses the wrong group, member or turn, and an entry that changes nothing, and which failure it names.
-- The order of an answer, that it has no repeats, and that `past_delivery` is asked for nothing else.
+- That `past_delivery` is only asked for the forgotten broadcasts that an answer covers.
 - That pausing a whole connection can deadlock. One run shows it, with windows of 1, 2 and 64.
 - That the default window is 64.
 - How long calls take. Answers are timed with windows of up to 2^40, and 400,000 remembered deliveries. Receiving and restoring are timed with a liar that tells each of 1,000 members another text of 64 KB, and take about as long wherever those differ.
-- The order of the messages that a call returns, what the failures of `Group.new` and `Member.new` hold, and exactly which values an equivocation lists. What a member returns is also compared with a plain model's, with up to 4 faults and a window of 1 or 2.
+- What the failures of `Group.new` and `Member.new` hold, and exactly which values an equivocation lists. What a member returns is also compared with a plain model's, with up to 4 faults and a window of 1 or 2.
 - That messages, entries and snapshots read back from JSON and from bytes, and that reading damaged ones doesn't panic.
 - That a stored payload is read as the version that it was stored with. It's tested with three versions, in both forms and in a series of releases, as are the steps for carrying old bytes over.
 - That a group which changes its payload together finishes a broadcast that was under way. One run shows it, in each form.

@@ -6,6 +6,7 @@
 pub module
 
 part catching_up, restoring, proofs/member, proofs/restoring, proofs/replaying
+part proofs/copies, proofs/ordering
 
 import ./group
 import ./instance { Instance }
@@ -117,6 +118,10 @@ pub fn Member.broadcast(edit self, value: T) -> Output<T> fails TooEarly {
   claim if succeeds { @has_journaled(@me, proposal, result, old self) }
   claim if succeeds { @has_recorded(@me, proposal, result, old self) }
   claim if succeeds {
+    Step { before: old self, output: result, after: self }.records_exactly(@me, proposal)
+  }
+
+  claim if succeeds {
     @has_handled(@me, proposal, result, old self) and result.messages.has(proposal)
   }
 
@@ -164,6 +169,9 @@ pub fn Member.receive(edit self, from: Int, message: Message<T>) -> Output<T>
 
   claim (succeeds and result.entry is not none) == (old self).would_record(from, message)
   claim if succeeds and result.entry is not none { @has_recorded(from, message, result, old self) }
+  claim if succeeds and result.entry is not none {
+    Step { before: old self, output: result, after: self }.records_exactly(from, message)
+  }
 
   // Another member's first echo or ready in a round is counted, if its broadcast is in the window.
   claim if succeeds
@@ -309,6 +317,8 @@ fn Member.record(edit self, from: Int, message: Message<T>) -> Output<T> {
   }
 
   claim @has_recorded(from, message, result, old self)
+  claim @has_recorded_in_order(message.id, result, old self)
+  claim Step { before: old self, output: result, after: self }.records_exactly(from, message)
 
   @last_entry += 1
   entry = Entry { member: @me, number: @last_entry, from, message }
@@ -333,6 +343,9 @@ fn Member.record(edit self, from: Int, message: Message<T>) -> Output<T> {
   }
 
   spec updated = @instances[id]
+  spec held = @instances.entry_list()
+  prove identical(held, map_with_entry((old @instances).entry_list(), id, updated))
+  prove is_ranked(output.messages, said => Int(said.round))
   prove @has_forgotten_on_time(old self)
   if id.sequence == @delivered[id.sender] { output.deliveries = @deliver(id.sender) }
   prove @has_forgotten_on_time(old self)
@@ -347,6 +360,13 @@ fn Member.record(edit self, from: Int, message: Message<T>) -> Output<T> {
   output.misbehavior = @misquotes_shown_by(from, message)
   if equivocation is some(report) { output.misbehavior.push(report) }
 
+  // These say why the call has recorded in order.
+  prove @has_forgotten_in_turn(id.sender, held, (old @delivered)[id.sender])
+  prove every report in output.misbehavior {
+    if report.offense is :equivocation(_) { equivocation_in(updated, id) == report }
+  }
+
+  prove (old self).can_expose(id) == was_exposed
   proof @new_misquotes_rest_on(from, message, output, old self)
   output
 }
@@ -397,6 +417,7 @@ inline fn Member.deliver(edit self, sender: Int) -> List<Delivery<T>> {
   claim @delivered[sender] <= old @delivered[sender] + @group.window
   claim every delivery in result { @has_accepted(delivery) }
   claim not @can_deliver(sender)
+  claim @has_forgotten_in_turn(sender, (old @instances).entry_list(), old @delivered[sender])
 
   var deliveries = List<Delivery<T>>()
   loop {
@@ -405,6 +426,7 @@ inline fn Member.deliver(edit self, sender: Int) -> List<Delivery<T>> {
     invariant @has_forgotten_on_time(old self)
     invariant every delivery in deliveries { @has_accepted(delivery) }
     invariant @delivered[sender] <= old @delivered[sender] + @group.window
+    invariant @has_forgotten_in_turn(sender, (old @instances).entry_list(), old @delivered[sender])
     decreases old @delivered[sender] + @group.window - @delivered[sender]
 
     id = BroadcastId { sender, sequence: @delivered[sender] }

@@ -47,6 +47,9 @@ pub fn Member.answer<T: Key + Copy + Owned, E>(
     }
   }
 
+  // Both lists are in order, and so have no repeats.
+  claim if succeeds { result.is_in_order() }
+
   if position.size != @group.size { fail PositionError.wrong_length }
   if position.any(count => count < 0) { fail PositionError.negative_count }
 
@@ -63,6 +66,10 @@ pub fn Member.answer<T: Key + Copy + Owned, E>(
         == (ids[..at].has(other) and @has_forgotten(other) and past_delivery(other) returns none)
     }
 
+    invariant answer.is_in_order()
+
+    prove every message in answer.messages { id_rank(message.id) < id_rank(id) }
+    prove every other in answer.unavailable { id_rank(other) < id_rank(id) }
     if not @has_forgotten(id) {
       answer.messages += @own_messages(id)
     } else if past_delivery(id) is some(value) {
@@ -95,6 +102,8 @@ fn Member.broadcasts_after(self, position: [Int]) -> List<BroadcastId> {
     result.has(id) == (@is_in_window(id, position) and (@instances.has(id) or @has_forgotten(id)))
   }
 
+  claim is_ranked(result, id_rank)
+
   var ids = @under_way.keys().filter(id => 0 <= id.sequence - position[id.sender] < @group.window)
   for sender, count in position {
     invariant every id: BroadcastId {
@@ -102,6 +111,8 @@ fn Member.broadcasts_after(self, position: [Int]) -> List<BroadcastId> {
         == (@is_in_window(id, position)
           and (@under_way.has(id) or (id.sender < sender and id.sequence < @delivered[id.sender])))
     }
+
+    invariant has_no_repeats(ids)
 
     if count >= @delivered[sender] { continue }
     spec earlier = ids
@@ -111,11 +122,14 @@ fn Member.broadcasts_after(self, position: [Int]) -> List<BroadcastId> {
           == (earlier.has(id) or (id.sender == sender and count <= id.sequence < count + offset))
       }
 
+      invariant has_no_repeats(ids)
+
       ids.push(BroadcastId { sender, sequence: count + offset })
     }
   }
 
   ids.sort_by(id => (id.sender, id.sequence))
+  prove has_no_repeats(ids)
   ids
 }
 
@@ -124,6 +138,8 @@ fn Member.own_messages(self, id: BroadcastId) -> List<Message<T>> {
   claim every message: Message<T> {
     result.has(message) == (message.id == id and @holds(@me, message))
   }
+
+  claim is_ranked(result, message => message_rank(message))
 
   var sent = List<Message<T>>()
   for round in [Round.propose, :echo, :ready] {

@@ -66,8 +66,8 @@ pub spec fn Instance.is_like(self, other: Instance<T>) -> Bool {
     and @me == other.me
     and @sender == other.sender
     and @proposal == other.proposal
-    and identical(@echoes, other.echoes)
-    and identical(@readies, other.readies)
+    and @echoes.is_copy_of(other.echoes)
+    and @readies.is_copy_of(other.readies)
     and @dissenters == other.dissenters
 }
 
@@ -121,6 +121,7 @@ pub spec fn Instance.support(self, round: Round, value: T) -> Int {
 pub fn Instance.hear(edit self, member: Int, round: Round, value: T) -> List<Round> {
   require @group.has(member) and @statement(member, round) is none
   require if round == :propose { member == @sender } else { member != @me }
+  claim never panics
   claim @group == old @group and @me == old @me and @sender == old @sender
 
   // This statement and the replies are recorded, and nothing else changes.
@@ -134,6 +135,7 @@ pub fn Instance.hear(edit self, member: Int, round: Round, value: T) -> List<Rou
     }
   }
 
+  claim result.size <= 1 or result == [:echo, :ready]
   claim not result.has(:propose) and result.has(:echo) == (round == :propose)
 
   // A member becomes ready once, as soon as a quorum has echoed or enough others are ready.
@@ -167,18 +169,21 @@ pub fn Instance.hear(edit self, member: Int, round: Round, value: T) -> List<Rou
     replies.push(:ready)
   }
 
-  // If this member has just joined in, it's a dissenter too.
-  if dissents {
-    if not was_counted { @dissenters += 1 }
-    if replies.has(:ready) { @dissenters += 1 }
-  }
-
-  prove if @proposal is some(told) { @dissenters == dissent(@echoes, @readies, told) } by {
+  prove if @proposal is some(told) {
+    dissent(@echoes, @readies, told)
+      == @dissenters + if dissents { Int(not was_counted) + Int(becomes_ready) } else { 0 }
+  } by {
     spec voter = if round == :propose { @me } else { member }
     if @proposal is some(told) {
       dissent_after_vote(old @echoes, old @readies, @echoes, heard, voter, told)
       dissent_after_vote(@echoes, heard, @echoes, @readies, @me, told)
     }
+  }
+
+  // If this member has just joined in, it's a dissenter too.
+  if dissents {
+    if not was_counted { @dissenters += 1 }
+    if becomes_ready { @dissenters += 1 }
   }
 
   prove @support(:echo, value) == @echoes.support(value)
@@ -195,13 +200,34 @@ pub fn Instance.after_hearing(self, member: Int, round: Round, value: T) -> Inst
   next
 }
 
-// The window makes no difference to what an instance does with a statement.
+// The window and the hash tables make no difference to what an instance does with a statement.
 pub proof fn Instance.hears_alike(self, other: Instance<T>, member: Int, round: Round, value: T) {
   require @is_like(other)
   claim if @after_hearing(member, round, value) is some(mine)
       and other.after_hearing(member, round, value) is some(theirs) {
     mine.is_like(theirs)
   }
+
+  @echoes.adds_alike(other.echoes, if round == :propose { @me } else { member }, value)
+  @readies.adds_alike(other.readies, member, value)
+  @readies.adds_alike(other.readies, @me, value)
+  if @readies.with_vote(member, value) is some(mine)
+      and other.readies.with_vote(member, value) is some(theirs) {
+    mine.adds_alike(theirs, @me, value)
+  }
+
+  if @after_hearing(member, round, value) is some(mine)
+      and other.after_hearing(member, round, value) is some(theirs) {
+    prove mine.echoes.is_copy_of(theirs.echoes) by { cases round }
+    prove mine.readies.is_copy_of(theirs.readies) by { cases round }
+  }
+}
+
+pub proof fn Instance.has_same_rivals(self, other: Instance<T>) {
+  require @is_like(other)
+  claim @rivals() == other.rivals()
+
+  prove @echoes.values() == other.echoes.values() and @readies.values() == other.readies.values()
 }
 
 // The value to deliver, once enough members are ready with it. This member is always one of them,

@@ -11,7 +11,7 @@ must only panic explicitly
 
 import ./bracha {
   BroadcastId, Delivery, Entry, Group, Member, Message, Misbehavior, Output, Restored, Round,
-  RestoreError, Snapshot, Step,
+  RestoreError, Snapshot, Step, answers_are_equal,
 }
 
 data Packet { from: Int, message: Message<Int> }

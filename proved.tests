@@ -36,6 +36,20 @@ test "the saver that's proved about is restored with a delivery from its journal
   expect restored.deliveries == [Delivery { id: ready.id, value: 42 }]
 }
 
+test "a restored member that's proved about carries on as the original does" {
+  var saver = Saver.new(Group.new(4, 1), 0)
+  ready = Message<Int> { id: BroadcastId { sender: 0, sequence: 0 }, round: :ready, value: 42 }
+  for _ in 0..3 { saver.broadcast(42) }
+  for from in [1, 2] { saver.receive(from, ready) }
+  saver.save(first_kept: 1)
+
+  var original = copy saver.live.member, restored = saver.restart().member
+  expect broadcast_on_copies(edit original, edit restored, 7)
+  expect receive_on_copies(edit original, edit restored, 3, ready)
+  expect answer_on_copies(original, restored, [0, 0, 0, 0], Map())
+  expect restored.last_entry == 7
+}
+
 test "the saver that's proved about is raised twice from one snapshot" {
   var saver = Saver.new(Group.new(4, 1, window: 1), 0)
   for window in [2, 3] {

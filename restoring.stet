@@ -176,7 +176,7 @@ internal fn Member.from_snapshot(group: Group, me: Int, snapshot: Snapshot<T>) -
     invariant member.next_sequence == next_sequence and member.last_entry == last_entry
     invariant every original: Member<T> {
       if original.group == group and original.me == me and original.is_saved_as(snapshot) {
-        identical(member.instances.entry_list(), original.instances.entry_list()[..at])
+        are_alike(member.instances.entry_list(), original.instances.entry_list()[..at])
       }
     }
 
@@ -203,6 +203,14 @@ internal fn Member.from_snapshot(group: Group, me: Int, snapshot: Snapshot<T>) -
     if id.sequence >= delivered[id.sender] { member.under_way.add(id) }
   }
 
+  prove every original: Member<T> {
+    if original.group.is_like(group) and original.me == me and original.is_saved_as(snapshot) {
+      member.is_raised_from(original) and member.can_carry_on() == original.can_carry_on()
+    }
+  } by {
+    member.raising_keeps_records(original)
+  }
+
   if member.is_stuck() { none } else { member }
 }
 
@@ -211,16 +219,22 @@ internal fn Member.from_snapshot(group: Group, me: Int, snapshot: Snapshot<T>) -
 fn Member.is_stuck(self) -> Bool {
   claim result == not @can_carry_on()
 
-  for id, instance in @instances {
-    if id.sequence == @delivered[id.sender] and instance.accepted() is not none { return true }
-    if id.sender == @me and instance.statement(@me, :propose) is none { return true }
+  for sender in 0..@group.size {
+    invariant every earlier in 0..sender { not @can_deliver(earlier) }
+
+    next = BroadcastId { sender, sequence: @delivered[sender] }
+    if @instances.get(next)?.accepted() is not none { return true }
   }
 
   for sequence in @delivered[@me]..@next_sequence {
+    invariant every id: BroadcastId {
+      if id.sender == @me and @delivered[@me] <= id.sequence < sequence { @instances.has(id) }
+    }
+
     if not @instances.has(BroadcastId { sender: @me, sequence }) { return true }
   }
 
-  false
+  @instances.any((id, instance) => id.sender == @me and instance.statement(@me, :propose) is none)
 }
 
 fn is_count(number: Int) -> Bool { 0 <= number <= max_count }

@@ -28,7 +28,7 @@ proof fn raised_member_is_tracked(
   member.raising_keeps_records(was)
 }
 
-// Replays a journal on a member and on one with a larger window, side by side.
+// Replays a journal on a member and on one whose window is at least as large, side by side.
 fn replay_alike(narrow: Member<Int>, wide: Member<Int>, entries: [Entry<Int>]) -> Restored<Int> {
   proved require wide.subsumes(narrow) and narrow.with_journal(entries) is not none
   claim succeeds
@@ -36,6 +36,7 @@ fn replay_alike(narrow: Member<Int>, wide: Member<Int>, entries: [Entry<Int>]) -
     and result.member.group == wide.group
     and narrow.with_journal(entries) is some(expected)
     and is_alike(result, expected)
+    and (is_copy(result, expected) or not wide.is_copy_of(narrow))
 
   var expected = Restored { member: narrow }, restored = Restored { member: wide }
   for at, entry in entries {
@@ -44,6 +45,7 @@ fn replay_alike(narrow: Member<Int>, wide: Member<Int>, entries: [Entry<Int>]) -
 
     // The wider member keeps in step, and so has room for the next entry too.
     invariant is_alike(restored, expected) and restored.member.group == wide.group
+    invariant if wide.is_copy_of(narrow) { is_copy(restored, expected) }
 
     proof prefix_replays(narrow, entries, at + 1)
     if 1 <= entry.number <= narrow.last_entry { continue }
@@ -64,15 +66,17 @@ fn replay_one_alike(
     and identical(wide.with_entry(entry), some(result.1))
     and is_alike(result.1, result.0)
     and result.1.member.group == wide.member.group
+  claim if succeeds and is_copy(wide, narrow) { is_copy(result.1, result.0) }
 
   var first = narrow.member, second = wide.member
   expected = first.replay(entry) else fail RestoreError.damaged
   output = second.replay(entry) else fail RestoreError.damaged
-  proof Step { before: wide.member, output, after: second }.records_alike(
-    Step { before: narrow.member, output: expected, after: first },
-    entry.from,
-    entry.message,
-  )
+  spec wide_step = Step { before: wide.member, output, after: second }
+  spec narrow_step = Step { before: narrow.member, output: expected, after: first }
+  proof wide_step.records_alike(narrow_step, entry.from, entry.message)
+  prove if is_copy(wide, narrow) { wide_step.ends_like(narrow_step) } by {
+    wide_step.copies_end_alike(narrow_step, entry.from, entry.message)
+  }
 
   next_expected = narrow.with_entry(entry) else fail RestoreError.damaged
   (next_expected, wide.with_entry(entry) else fail RestoreError.damaged)

@@ -70,12 +70,12 @@ internal spec fn Step.records(self, from: Int, message: Message<T>) -> Bool {
     and @after.has_delivered(@output.deliveries, message.id.sender, @before)
     and @after.has_forgotten_on_time(@before)
     and @after.last_entry == @before.last_entry + 1
-    and @after.next_sequence == @before.next_sequence + Int(from == @before.me)
 }
 
 internal proof fn Step.records_alike(self, other: Step<T>, from: Int, message: Message<T>) {
   require @before.subsumes(other.before) and not other.before.has_forgotten(message.id)
   require @records(from, message) and other.records(from, message)
+  require @after.next_sequence == other.after.next_sequence
   claim @after.subsumes(other.after) and @output.deliveries == other.output.deliveries
 
   spec id = message.id

@@ -32,15 +32,23 @@ internal spec fn Member.has_counts_within(self, limit: Int) -> Bool {
   @last_entry <= limit and @next_sequence <= limit and every count in @delivered { count <= limit }
 }
 
-// Whether two members differ in nothing but their hash tables.
-spec fn Member.is_copy_of(self, original: Member<T>) -> Bool {
+// Whether two members differ in nothing but their hash tables, and the order of `under_way`.
+internal spec fn Member.is_copy_of(self, original: Member<T>) -> Bool {
   @group == original.group
     and @me == original.me
     and @next_sequence == original.next_sequence
     and @delivered == original.delivered
     and @last_entry == original.last_entry
-    and identical(@instances.entry_list(), original.instances.entry_list())
+    and are_alike(@instances.entry_list(), original.instances.entry_list())
 }
+
+spec fn are_alike<T: Key + Copy + Owned>(mine: [Held<T>], theirs: [Held<T>]) -> Bool {
+  mine.size == theirs.size and every at, held in mine {
+    held.key == theirs[at].key and held.value.is_like(theirs[at].value)
+  }
+}
+
+type Held<T: Key + Copy + Owned> = MapEntry<BroadcastId, Instance<T>>
 
 // Whether this is the original with a window that's at least as large. It has the same counts, and
 // holds just the same broadcasts and votes.
