@@ -1,7 +1,8 @@
 # Notes
 
 ## Open questions about the spec
-- Is it enough that a member whose window was raised is always restored from its latest snapshot? A raised member remembers the delivered broadcasts that its snapshot and journal still have, and nothing stored says when the window was raised. So from an older snapshot it may remember more than the original did. And if it was raised from an older one, a newer one with the old window may refuse its later entries as damaged. It stays honest either way. Making every snapshot give the same member would change the stored forms.
+- Is it acceptable that a program which sends messages as bytes has to give up its old messages, by `stet accept` with `Message:lost`, before it can release a new version of its payload? Stet counts all bytes as saved, and a message has no version. Nothing is really lost, since messages in transit have to be discarded anyway. Avoiding that step would change the form of messages.
+- Is it enough that rule 18 depends on the user in two cases? Stet writes no versions inside a user's own type that lacks `is_saved = true`, and in JSON it then misreads them silently. And only a project that has saved/ is stopped from misreading unversioned bytes whose payload was past its first version. README.md warns of both.
 
 ## Rules that must always hold
 Rules 1 to 4 and 11 suppose that no more members are faulty than the group states. Rules 3 and 11 also suppose that the channels do what README.md asks of them. Raising the window breaks none of these rules.
