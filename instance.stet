@@ -218,16 +218,14 @@ pub proof fn Instance.hears_alike(self, other: Instance<T>, member: Int, round: 
 
   if @after_hearing(member, round, value) is some(mine)
       and other.after_hearing(member, round, value) is some(theirs) {
-    prove mine.echoes.is_copy_of(theirs.echoes) by { cases round }
-    prove mine.readies.is_copy_of(theirs.readies) by { cases round }
+    prove mine.echoes.is_copy_of(theirs.echoes)
+    prove mine.readies.is_copy_of(theirs.readies)
   }
 }
 
 pub proof fn Instance.has_same_rivals(self, other: Instance<T>) {
   require @is_like(other)
   claim @rivals() == other.rivals()
-
-  prove @echoes.values() == other.echoes.values() and @readies.values() == other.readies.values()
 }
 
 // The value to deliver, once enough members are ready with it. This member is always one of them,

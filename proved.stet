@@ -138,6 +138,8 @@ pub fn Network.new(group: Group, liars: Set<Int>) -> Network {
   var members = List<Member<Int>>()
   for me in 0..group.size {
     invariant members.size == me
+
+    // An empty history explains members that hold nothing.
     invariant every at, member in members {
       member.me == at and member.group == group and member.holds_nothing()
     }
@@ -213,6 +215,7 @@ pub fn Network.receive(edit self, me: Int, from: Int, message: Message<Int>) {
   prove every at, other in @members {
     if at != me and not @history.liars.has(at) { @history.tracks(other) }
   } by {
+    // All that the history has gained is this member's.
     others_are_tracked(old @history, @history, me, other, output)
   }
 }

@@ -19,15 +19,7 @@ proof fn ranked_lists_are_equal<Item: Exact + Equal>(
   require (every item in first { second.has(item) }) and every item in second { first.has(item) }
   claim first == second
 
-  if first.size > 0 or second.size > 0 {
-    prove first.size > 0 and second.size > 0 by {
-      prove if first.size > 0 { second.has(first[0]) } else { first.has(second[0]) }
-    }
-
-    prove second.has(first[0]) and first.has(second[0])
-    prove first[0] == second[0]
-    ranked_lists_are_equal(first[1..], second[1..], rank)
-  }
+  if first.size > 0 or second.size > 0 { ranked_lists_are_equal(first[1..], second[1..], rank) }
 }
 
 // A misquoting echo, then a misquoting ready, then an equivocation.
@@ -58,6 +50,6 @@ internal proof fn answers_are_equal<T: Key + Copy + Owned>(first: Answer<T>, sec
   require every id: BroadcastId { first.unavailable.has(id) == second.unavailable.has(id) }
   claim first == second
 
+  // The same items can only be put in order in one way.
   ranked_lists_are_equal(first.messages, second.messages, message => message_rank(message))
-  ranked_lists_are_equal(first.unavailable, second.unavailable, id_rank)
 }

@@ -104,8 +104,6 @@ pub fn answer_on_copies(
 pub proof fn copies_give_one_snapshot(original: Member<Int>, restored: Member<Int>) {
   require restored.is_copy_of(original)
   claim identical(restored.snapshot(), original.snapshot())
-
-  restored.has_instances_of(original)
 }
 
 spec fn is_copy(restored: Restored<Int>, original: Restored<Int>) -> Bool {
