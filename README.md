@@ -54,7 +54,7 @@ That prints a proposal, an echo and a ready message, and then `deliver hello`. d
 A payload can be any type that can be a Map's key, such as text, bytes, integers, and records or lists of them. Send one that has floats or Maps as bytes. A message, a journal entry and a snapshot can be written as JSON or bytes if the payload can.
 
 ## Releasing
-`stet release` needs no permission, trust or proofs for the package. `stet add` notes that the package has unproved guards and a loop that may not end. Those are proved here, as below, and not again in your project, where the guards stay as tests at run time. So the package can't meet a `must not panic` or a `must terminate` of yours.
+`stet release` needs no permission, trust or proofs for the package. `stet add` notes that the package has unproved guards and a loop that may not end. Those are proved here, as below, and not again in your project, where the guards stay as tests at run time. So the package can't meet a `must not panic` or a `must terminate` of yours. Once your payload has an `upgrade`, Stet does prove some of the package's claims again for that payload. That needs no help from you, and may take a minute the first time.
 
 If you store entries or snapshots whose payload is a record or a variant of your own, Stet asks you to run `stet accept` first, as for any type that you save.
 

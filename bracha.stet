@@ -358,12 +358,30 @@ fn Member.record(edit self, from: Int, message: Message<T>) -> Output<T> {
   }
 
   output.misbehavior = @misquotes_shown_by(from, message)
+
+  // So far, there are only misquotes.
+  prove every report in output.misbehavior { report.offense is :misquote(_) }
   if equivocation is some(report) { output.misbehavior.push(report) }
+
+  // The equivocation comes after all the misquotes.
+  prove are_in_order_about(output.misbehavior, id)
 
   // These say why the call has recorded in order.
   prove @has_forgotten_in_turn(id.sender, held, (old @delivered)[id.sender])
   prove every report in output.misbehavior {
     if report.offense is :equivocation(_) { equivocation_in(updated, id) == report }
+  }
+
+  // It has recorded nothing but the message and its own replies.
+  prove every speaker: Int {
+    every said: Message<T> {
+      if @holds(speaker, said) and not (old self).holds(speaker, said) {
+        said.id == id
+          and said.value == message.value
+          and ((speaker == from and said.round == message.round)
+            or (speaker == @me and rounds.has(said.round)))
+      }
+    }
   }
 
   prove (old self).can_expose(id) == was_exposed

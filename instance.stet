@@ -99,6 +99,14 @@ pub fn Instance.restore(group: Group, me: Int, saved: SavedBroadcast<T>) -> Inst
   if not has_kept_rules { return none }
   proposal: T? = echoes.vote_of(me)
   dissenters = if proposal is some(told) { count_dissenters(echoes, readies, told) } else { 0 }
+
+  // Copies of the tallies have the same dissenters.
+  prove every original: Instance<T> {
+    if original.is_for(group, me, saved.id.sender) and original.is_saved_as(saved) {
+      proposal == original.proposal and dissenters == original.dissenters
+    }
+  }
+
   Instance { group, me, sender: saved.id.sender, proposal, echoes, readies, dissenters }
 }
 
@@ -248,7 +256,21 @@ pub fn Instance.shows_equivocation(self) -> Bool { @sender != @me and @dissenter
 pub fn Instance.rivals(self) -> List<T> {
   claim @has_rivals(result)
 
-  Set.of(@echoes.values() + @readies.values()).keys().filter(value => @proposal != value)
+  heard = @echoes.values() + @readies.values()
+  rivals = Set.of(heard).keys().filter(value => @proposal != value)
+
+  // A user's release may prove this again for its own payload, which these keep quick.
+  prove every value: T {
+    rivals.has(value) == (heard.has(value) and @proposal != value)
+  }
+
+  prove every member: Int {
+    every round: Round {
+      if @statement(member, round) is some(value) { heard.has(value) }
+    }
+  }
+
+  rivals
 }
 
 // Whether these values leave out the proposal, and nothing else that a member has given.
