@@ -247,22 +247,23 @@ pub fn Member.receive(edit self, from: Int, message: Message<T>) -> Output<T>
   // A member counts its own messages as it makes them, so a channel needn't bring them back.
   if from == @me { return Output {} }
 
-  if @offense_in(from, message) is some(offense) {
+  earlier = @statement(from, message.id, message.round)
+  if @offense_in(from, message, earlier) is some(offense) {
     return Output { misbehavior: [Misbehavior { member: from, message, offense }] }
   }
 
   if @is_too_early(message.id) { fail TooEarly { id: message.id } }
   if @has_forgotten(message.id) { return Output {} }
-  if @statement(from, message.id, message.round) is not none { return Output {} }
+  if earlier is not none { return Output {} }
   @record(from, message)
 }
 
-// What's wrong with a message, if no honest member could have sent it.
-fn Member.offense_in(self, from: Int, message: Message<T>) -> Offense<T>? {
+// What's wrong with a message, if no honest member could have sent it. `earlier` is any value that
+// its author already has on record in that round.
+fn Member.offense_in(self, from: Int, message: Message<T>, earlier: read T?) -> Offense<T>? {
   if not @may_exist(message.id) { return :no_such_broadcast }
   if message.round == :propose and from != message.id.sender { return :impersonation }
-  earlier = try @statement(from, message.id, message.round)
-  if earlier != message.value { :contradiction(earlier) } else { none }
+  if earlier is some(value) and value != message.value { :contradiction(value) } else { none }
 }
 
 // A member knows which broadcasts it has made itself, but can't know that of the others.
