@@ -49,6 +49,23 @@ test "a member that's alone delivers its broadcasts at once" {
   }
 }
 
+test "in a pair with no faults, one ready is enough, even ahead of its echo" {
+  group = Group.new(2, 0)
+  var sender = Member<Text>.new(group, 0), peer = Member<Text>.new(group, 1)
+  proposal = message(:propose, 0, 0, "tea")
+  (echo, ready) = (message(:echo, 0, 0, "tea"), message(:ready, 0, 0, "tea"))
+  delivered = Output<Text> {
+    messages: [ready],
+    deliveries: [Delivery { id: ready.id, value: "tea" }],
+  }
+
+  expect sender.broadcast("tea").messages == [proposal, echo]
+  expect peer.receive_new(0, proposal) == Output { messages: [echo] }
+  expect peer.receive_new(0, echo) == delivered
+  expect sender.receive_new(1, ready) == delivered and sender.last_entry == 2
+  expect sender.receive_new(1, echo) == Output {} and sender.last_entry == 3
+}
+
 test "a broadcast waits for its sender's earlier ones, and for nobody else's" {
   var member = new_member()
   expect settle(edit member, 3, 2, "third") == []
@@ -80,12 +97,44 @@ test "a member's own messages may come back to it" {
   expect member.receive_new(1, message(:echo, 0, 0, "tea")) == Output {}
 }
 
+test "a message from the member itself is ignored, whatever it says" {
+  var member = new_member()
+  (bogus, ready) = (message(:propose, 9, -1, "tea"), message(:ready, 1, 0, "tea"))
+  for own in [bogus, message(:echo, 1, 64, "tea"), ready] {
+    expect member.receive(0, own) == Output {}
+  }
+
+  expect member.receive(4, bogus) fails NotAMember { member: 4 }
+
+  // Had its own ready counted, this second one would have made it join in.
+  expect member.receive_new(1, ready) == Output {} and member.last_entry == 1
+}
+
 test "a number outside the group is refused" {
   stranger = each(-1, 4)
   expect Member<Text>.new(Group.new(4, 1), stranger) fails NotAMember { member: stranger }
 
   var member = new_member()
   expect member.receive(stranger, message(:echo, 1, 0, "tea")) fails NotAMember { member: stranger }
+}
+
+fn text_of_failure<R, E: Shown>(call: fn() -> R fails E) -> Text? {
+  _ = call() catch failure { return "{failure}" }
+  none
+}
+
+test "a failure's text names the first thing that's wrong" {
+  expect text_of_failure(() => Group.new(3, 1, window: 0))
+    == "a group needs more than three times as many members as faults"
+  expect text_of_failure(() => Group.new(4, 1, window: 0))
+    == "a group's window has to be at least 1"
+
+  member = new_member()
+  expect text_of_failure(() => Member<Text>.new(member.group, 4)) == "the group has no member 4"
+  expect text_of_failure(() => member.answer([-1, 0, 0], _ => none))
+    == "a position needs one count for each member"
+  expect text_of_failure(() => member.answer([-1, 0, 0, 0], _ => none))
+    == "a position can't have a negative count"
 }
 
 test "a message beyond the window is refused until there's room for it" {
@@ -174,6 +223,18 @@ test "a second value in one round is reported, and the first one stands" {
   expect member.receive(3, first) == Output {}
 }
 
+test "a contradiction is reported each time that it arrives, and makes no entry" {
+  var member = new_member()
+  expect member.receive_new(3, message(:echo, 3, 0, "jam")) == Output {}
+
+  pie = message(:echo, 3, 0, "pie")
+  for _ in 0..2 {
+    expect member.receive(3, pie) == report(3, pie, :contradiction("jam"))
+  }
+
+  expect member.last_entry == 1
+}
+
 test "a contradiction is still noticed after the broadcast is delivered" {
   var member = new_member()
   expect settle(edit member, 3, 0, "tea") == ["tea"]
@@ -193,6 +254,19 @@ test "a proposal in another member's name is reported, and doesn't take the real
   forged = message(:propose, 1, 0, "coffee")
   expect member.receive(3, forged) == report(3, forged, :impersonation)
   expect member.receive(1, message(:propose, 1, 0, "tea")).messages == [message(:echo, 1, 0, "tea")]
+}
+
+test "an impersonation is reported even if its broadcast is too early, or is forgotten" {
+  var member = new_member(window: 1)
+  early = message(:propose, 1, 5, "pie")
+  expect member.receive(1, early) fails TooEarly { id: early.id }
+  expect member.receive(3, early) == report(3, early, :impersonation)
+
+  expect settle(edit member, 1, 0, "tea") == ["tea"]
+  expect settle(edit member, 1, 1, "jam") == ["jam"]
+  late = message(:propose, 1, 0, "pie")
+  expect member.receive(1, late) == Output {}
+  expect member.receive(3, late) == report(3, late, :impersonation)
 }
 
 test "a message about a broadcast that can't exist is reported, and isn't kept" {
@@ -238,6 +312,24 @@ test "a sender that tells each member something different is caught" {
   // One of these two echoes could be a lie, but not both.
   expect member.receive_new(2, message(:echo, 3, 0, "milk"))
     == report(3, proposal, :equivocation(["tea", "milk"]))
+}
+
+test "an equivocation lists the echoed values first, each as it was first heard, restart or not" {
+  var member = Member<Text>.new(Group.new(7, 2), 0)
+  votes = [(1, Round.ready, "pie"), (3, :echo, "jam"), (2, :echo, "fig"), (4, :ready, "jam")]
+  for (from, round, value) in votes {
+    expect member.receive_new(from, message(round, 6, 0, value)) == Output {}
+  }
+
+  if each(false, true) {
+    member = Member.restore(member.group, 0, member.snapshot(), []).member
+  }
+
+  proposal = message(:propose, 6, 0, "tea")
+  expect member.receive_new(6, proposal) == Output {
+    ..report(6, proposal, :equivocation(["jam", "fig", "pie"])),
+    messages: [message(:echo, 6, 0, "tea")],
+  }
 }
 
 test "a sender is caught by the time that another value than its proposal is delivered" {

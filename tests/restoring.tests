@@ -290,6 +290,28 @@ test "an entry in turn is damaged if it wouldn't change the member as it says" {
   expect replay(tea_broadcast().halfway, [entry]) fails RestoreError.damaged
 }
 
+test "restoring names the first of several faults" {
+  group = Group.new(4, 1)
+  var snapshot = Snapshot { ..new_member().snapshot(), size: 5, member: 1, last_entry: -1 }
+  var entry = Entry { member: 2, number: 5, from: 9, message: message(:echo, 1, 0, "tea") }
+  expect Member.restore(group, 4, snapshot, [entry]) fails NotAMember { member: 4 }
+  expect replay(snapshot, [entry]) fails RestoreError.other_group
+
+  snapshot.size = 4
+  expect replay(snapshot, [entry]) fails RestoreError.other_member
+  snapshot.member = 0
+  expect replay(snapshot, [entry]) fails RestoreError.damaged
+  snapshot.last_entry = 0
+  expect replay(snapshot, [entry]) fails RestoreError.other_member
+
+  entry.member = 0
+  expect replay(snapshot, [entry]) fails RestoreError.out_of_turn(1)
+  entry.number = 1
+  expect replay(snapshot, [entry]) fails RestoreError.damaged
+  entry.from = 2
+  expect replay(snapshot, [entry]).member.last_entry == 1
+}
+
 test "counts that would overflow are damage" {
   last = Int.max_value()
   snapshot = Snapshot { ..new_member().snapshot(), delivered: [0, 0, 0, last] }
