@@ -1,5 +1,6 @@
 // Times runs that should take about as long as each other.
 import bracha { BroadcastId, Entry, Group, Member, Message, Misbehavior, Output, Round }
+import /tests/machine { entry_of }
 
 // The margin is for a busy machine. Work that grows too fast takes far longer still.
 fn check_time(what: Str, time: Duration, usual: Duration) {
@@ -115,7 +116,7 @@ fn Lies.time(self, at: Size?) -> Times {
       told = if from == 1 or at is none { 0 } else { from }
       (id, value) = (BroadcastId { sender: 1, sequence }, "{before}{told.zero_pad(4)}{after}")
       output = member.receive(from, Message { id, round, value })
-      entries.push(output.entry else panic("each message is new"))
+      entries.push(entry_of(output))
       reports += output.misbehavior
     }
   }

@@ -1,11 +1,11 @@
 // What a member answers when a peer gives its position.
 import bracha { Answer, BroadcastId, Group, Member, Message, Output, PositionError, Round }
-import ./helpers { message, new_member, tea_broadcast }
+import ./helpers { after_tea, message, new_member }
 
 fn never_asked(id: BroadcastId) -> Text? { panic("asked for {id}") }
 
 test "an answer has what the member has sent, from the peer's count on" {
-  var member = tea_broadcast(window: Size(each(64, 1 << 56))).member
+  var member = after_tea(window: Size(each(64, 1 << 56))).member
   _ = member.receive(2, message(:propose, 2, 1, "jam"))
   tea = Round.all.map(round => message(round, 0, 0, "tea"))
   jam = message(:echo, 2, 1, "jam")

@@ -1,10 +1,11 @@
 // Compares a Member with a plain model, which keeps one list of all that has been said. The
 // messages are arbitrary, so this also covers groups that have more liars than they state.
 import bracha {
-  Answer, BroadcastId, Delivery, Entry, Group, Member, Message, Misbehavior, Offense, Output, Round,
-  Snapshot, TooEarly,
+  Answer, BroadcastId, Delivery, Entry, Group, Member, Message, Misbehavior, Offense, Output,
+  Restored, Round, Snapshot, TooEarly,
 }
 import random
+import ./machine { Machine }
 
 const value_count = 3
 
@@ -171,42 +172,27 @@ fn Model.answer(self, position: [Int]) -> Answer<Int> {
   answer
 }
 
-// All that a member has saved, and what the calls that made entries have returned since its
-// snapshot.
-type Store {
-  snapshot: Snapshot<Int>,
-  // What the model had forgotten when the snapshot was taken.
-  forgotten: List<BroadcastId> = [],
-  entries: List<Entry<Int>> = [],
-  deliveries: List<Delivery<Int>> = [],
-  misbehavior: List<Misbehavior<Int>> = [],
+// What the calls that made entries have returned since a member's snapshot.
+type Returned { deliveries: List<Delivery<Int>> = [], misbehavior: List<Misbehavior<Int>> = [] }
+
+fn store(edit machine: Machine<Int>, edit returned: Returned, output: Output<Int>) {
+  if output.entry is none { return }
+  machine.store(output)
+  returned.deliveries += output.deliveries
+  returned.misbehavior += output.misbehavior
 }
 
-fn Store.add(edit self, output: Output<Int>) {
-  @entries.push(output.entry else return)
-  @deliveries += output.deliveries
-  @misbehavior += output.misbehavior
-}
+// Restoring has to return all of that again, and keep the member's counts. With the same window, it
+// has to keep the rest of its state too.
+fn check_restart(edit machine: Machine<Int>, returned: Returned, window: Size) {
+  Restored { member, deliveries, misbehavior } = machine.restore(window)
+  expect deliveries == returned.deliveries and misbehavior == returned.misbehavior
 
-fn Store.restore(self, group: Group) -> Member<Int> {
-  restored = Member.restore(group, 0, @snapshot, @entries)
-  expect restored.deliveries == @deliveries and restored.misbehavior == @misbehavior
-  restored.member
-}
-
-fn Store.restart(self, edit member: Member<Int>) {
-  restored = @restore(member.group)
-  expect restored.snapshot() == member.snapshot()
-  member = restored
-}
-
-fn Store.raise(self, edit member: Member<Int>, edit model: Model, window: Size) {
-  raised = @restore(Group.new(member.group.size, member.group.faults, window))
-  expect raised.delivered == member.delivered
-  expect raised.next_sequence == member.next_sequence and raised.last_entry == member.last_entry
-  member = raised
-  model.window = window
-  model.lost = @forgotten
+  original = machine.member
+  expect member.delivered == original.delivered
+  expect member.next_sequence == original.next_sequence and member.last_entry == original.last_entry
+  if window == original.group.window { expect member.snapshot() == original.snapshot() }
+  machine.member = member
 }
 
 type Faults = Size where it <= 4
@@ -215,32 +201,36 @@ type Window = Size where 1 <= it <= 2
 
 fn compare_with_model(faults: Faults, spares: Spares, window: Window, has_raises: Bool, seed: Int) {
   size = max(3 * faults + 1 + spares, 2)
-  var member = Member<Int>.new(Group.new(size, faults, window), 0)
+  var machine = Machine.new(Member<Int>.new(Group.new(size, faults, window), 0))
   var model = Model { size, faults, window }, rng = random.new(seed)
-  var store = Store { snapshot: member.snapshot() }
+  var returned = Returned {}, forgotten_at_snapshot = List<BroadcastId>()
   for _ in 0..400 {
     // The model knows nothing of restarts, so they mustn't make any difference.
     if rng.below(40) == 0 {
-      forgotten = model.delivered.filter(id => model.has_forgotten(id))
-      store = Store { snapshot: member.snapshot(), forgotten, entries: store.entries }
+      machine.save()
+      returned = Returned {}
+      forgotten_at_snapshot = model.delivered.filter(id => model.has_forgotten(id))
     }
 
-    if rng.below(20) == 0 { store.restart(edit member) }
+    if rng.below(20) == 0 { check_restart(edit machine, returned, Size(model.window)) }
     if has_raises and rng.below(120) == 0 {
-      store.raise(edit member, edit model, window: member.group.window + 1 + rng.below(2))
+      model.window += 1 + rng.below(2)
+      model.lost = forgotten_at_snapshot
+      check_restart(edit machine, returned, Size(model.window))
     }
 
     if rng.below(20) == 0 {
-      position = member.delivered.map(count => rng.below(count + 3))
-      expect member.answer(position, id => model.past_delivery(id)) == model.answer(position)
+      position = machine.member.delivered.map(count => rng.below(count + 3))
+      expect machine.member.answer(position, id => model.past_delivery(id))
+        == model.answer(position)
     }
 
     // Most messages back one value and name one of two senders, so that quorums do form.
     value = if rng.below(5) == 0 { 1 + rng.below(value_count - 1) } else { 0 }
     if rng.below(20) == 0 {
-      answer = some(member.broadcast(value)) catch TooEarly(_) { none }
+      answer = some(machine.member.broadcast(value)) catch TooEarly(_) { none }
       expect answer == model.broadcast(value)
-      if answer is some(output) { store.add(output) }
+      if answer is some(output) { store(edit machine, edit returned, output) }
       continue
     }
 
@@ -249,9 +239,9 @@ fn compare_with_model(faults: Faults, spares: Spares, window: Window, has_raises
     id = BroadcastId { sender, sequence: model.next_delivery(sender).sequence + offset }
     (from, message) =
       (1 + rng.below(size - 1), Message { id, round: Round.all[rng.below(3)], value })
-    answer = some(member.receive(from, message)) catch TooEarly(_) { none }
+    answer = some(machine.member.receive(from, message)) catch TooEarly(_) { none }
     expect answer == model.receive(from, message)
-    if answer is some(output) { store.add(output) }
+    if answer is some(output) { store(edit machine, edit returned, output) }
   }
 }
 

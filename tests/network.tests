@@ -3,20 +3,17 @@ import bracha {
   BroadcastId, Entry, Group, Member, Message, Misbehavior, Output, Round, Snapshot, TooEarly,
 }
 import random
+import ./machine { Machine }
 
 data Packet { from: Int, to: Int, message: Message<Int> }
 
 // A storm delays and repeats messages. An outage cuts member 0 off.
 type Weather = calm | storm | outage
 
-// What a member has left after a crash.
-data Store { snapshot: Snapshot<Int>, entries: List<Entry<Int>> = [] }
-
 // The honest members come first, and the rest of the group's numbers belong to liars.
 type World {
   group: Group,
-  honest: List<Member<Int>>,
-  stores: List<Store>,
+  honest: List<Machine<Int>>,
   // If it's set, each pair of members has one queue for each sender's broadcasts, and nothing
   // overtakes a message that's stuck there. Otherwise messages arrive in any order.
   has_queues: Bool,
@@ -33,9 +30,8 @@ type World {
 }
 
 fn World.new(group: Group, liars: Int, has_queues: Bool, seed: Int) -> World {
-  honest = List.filled_by(group.size - liars, me => Member<Int>.new(group, me))
-  stores = honest.map(member => Store { snapshot: member.snapshot() })
-  World { group, honest, stores, has_queues, rng: random.new(seed) }
+  honest = List.filled_by(group.size - liars, me => Machine.new(Member<Int>.new(group, me)))
+  World { group, honest, has_queues, rng: random.new(seed) }
 }
 
 fn honest_value(sender: Int, sequence: Int) -> Int { 1000 * (sender + 1) + sequence }
@@ -45,15 +41,15 @@ fn World.crashes_now(edit self) -> Bool { @has_crashes and @rng.below(20) == 0 }
 // A member may crash before its entry is stored, or just after.
 fn World.carry_out(edit self, me: Int, output: Output<Int>) {
   if @crashes_now() { return @restart(me) }
-  if output.entry is some(entry) { @stores[me].entries.push(entry) }
+  @honest[me].store(output)
   if @crashes_now() { return @restart(me) }
   @act_on(me, output)
 }
 
 // Its user acts on the deliveries that the crash kept it from.
 fn World.restart(edit self, me: Int) {
-  restored = Member.restore(@group, me, @stores[me].snapshot, @stores[me].entries)
-  @honest[me] = restored.member
+  restored = @honest[me].restore(@group.window)
+  @honest[me].member = restored.member
   deliveries = restored.deliveries.filter(
     delivery => delivery.id.sequence >= @values(me, delivery.id.sender).size
   )
@@ -73,7 +69,8 @@ fn World.raise_window(edit self) {
 
 fn World.save_one(edit self) {
   saver = @rng.below(@honest.size)
-  @stores[saver] = Store { snapshot: @honest[saver].snapshot() }
+  @honest[saver].save()
+  @honest[saver].entries.clear()
 }
 
 // An honest member mustn't contradict itself, even in a message that's then lost.
@@ -104,9 +101,9 @@ fn World.act_on(edit self, me: Int, output: Output<Int>) {
 
 fn World.start_broadcasts(edit self) {
   for me in 0..@honest.size {
-    sequence = @honest[me].next_sequence
+    sequence = @honest[me].member.next_sequence
     if sequence == @broadcasts_each { continue }
-    output = @honest[me].broadcast(honest_value(me, sequence)) catch TooEarly(_) { continue }
+    output = @honest[me].member.broadcast(honest_value(me, sequence)) catch TooEarly(_) { continue }
     @carry_out(me, output)
   }
 }
@@ -115,7 +112,7 @@ fn World.start_broadcasts(edit self) {
 // also skip some messages, so that only some members reach a quorum.
 fn World.lie(edit self) {
   sender = @rng.below(@group.size)
-  id = BroadcastId { sender, sequence: @honest[@rng.below(@honest.size)].delivered[sender] }
+  id = BroadcastId { sender, sequence: @honest[@rng.below(@honest.size)].member.delivered[sender] }
   border = @rng.below(@honest.size + 1)
   for from in @honest.size..@group.size {
     for to in 0..@honest.size {
@@ -170,7 +167,7 @@ fn World.pass_packets(edit self, weather: Weather) -> Bool {
 }
 
 fn World.offer(edit self, packet: Packet) -> Bool {
-  output = @honest[packet.to].receive(packet.from, packet.message) catch TooEarly(_) {
+  output = @honest[packet.to].member.receive(packet.from, packet.message) catch TooEarly(_) {
     return false
   }
 
@@ -201,8 +198,10 @@ fn World.exchange_positions(edit self) {
   for from in 0..@honest.size {
     for to in 0..@honest.size {
       if to == from { continue }
-      answer =
-        @honest[from].answer(@honest[to].delivered, id => @values(from, id.sender)[id.sequence])
+      answer = @honest[from].member.answer(
+        @honest[to].member.delivered,
+        id => @values(from, id.sender)[id.sequence],
+      )
       for message in answer.messages { @send(Packet { from, to, message }) }
     }
   }
@@ -230,12 +229,12 @@ fn World.run_with_losses(edit self) {
   if @has_raises { @restart_all() }
   @has_crashes = false
   loop {
-    before = @honest.sum(member => member.last_entry)
+    before = @honest.sum(machine => machine.member.last_entry)
     @start_broadcasts()
     @in_flight.clear()
     @exchange_positions()
     for packet in replace(edit @in_flight, []) { expect @offer(packet) }
-    if @honest.sum(member => member.last_entry) == before { return }
+    if @honest.sum(machine => machine.member.last_entry) == before { return }
   }
 }
 
@@ -311,11 +310,11 @@ test "a member that's far behind catches up, with the default window" {
   world.broadcasts_each = 140
 
   world.leave_member_0_behind()
-  expect world.honest[0].delivered == List.filled(group.size, 0)
-  expect world.honest[1].delivered == [0] + List.filled(group.size - 1, 140)
+  expect world.honest[0].member.delivered == List.filled(group.size, 0)
+  expect world.honest[1].member.delivered == [0] + List.filled(group.size - 1, 140)
 
   while world.pass_packets(:calm) { world.start_broadcasts() }
-  expect world.honest[0].delivered == List.filled(group.size, 140)
+  expect world.honest[0].member.delivered == List.filled(group.size, 140)
   world.expect_all_delivered()
 }
 

@@ -6,38 +6,17 @@ import bracha {
 import bytes
 import json
 import ./helpers { message, new_member }
-
-// Member 0, with the snapshot that it last stored, and all of its entries.
-type Machine { member: Member<Text>, snapshot: Snapshot<Text>, entries: List<Entry<Text>> = [] }
-
-fn Machine.new(window: Size) -> Machine {
-  member = new_member(window)
-  Machine { member, snapshot: member.snapshot() }
-}
-
-fn Machine.store(edit self, output: Output<Text>) -> Entry<Text> {
-  entry = output.entry else panic("the call changed nothing")
-  @entries.push(entry)
-  entry
-}
-
-fn Machine.broadcast(edit self, value: Str) -> Entry<Text> { @store(@member.broadcast(value)) }
+import ./machine { Machine }
 
 // The member delivers one of member 1's broadcasts.
-fn Machine.deliver(edit self, sequence: Int, value: Str) {
+fn deliver(edit machine: Machine<Text>, sequence: Int, value: Str) {
   for (from, round) in [(1, Round.propose), (1, :ready), (2, :ready)] {
-    _ = @store(@member.receive(from, message(round, 1, sequence, value)))
+    machine.record(from, message(round, 1, sequence, value))
   }
 }
 
-fn Machine.restore(self, window: Size) -> Restored<Text> {
-  Member.restore(Group.new(4, 1, window), 0, @snapshot, @entries)
-}
-
-fn Machine.restart(edit self, window: Size) { @member = @restore(window).member }
-
 test "a raised window has room for more of the member's own broadcasts" {
-  var machine = Machine.new(window: 1)
+  var machine = Machine.new(new_member(window: 1))
   _ = machine.broadcast("tea")
   expect machine.broadcast("jam") fails TooEarly { .. }
 
@@ -52,8 +31,8 @@ test "a raised window has room for more of the member's own broadcasts" {
 }
 
 // Its window was raised from 1 to 3 after its first broadcast, and it has stored no snapshot since.
-fn after_three_broadcasts() -> Machine {
-  var machine = Machine.new(window: 1)
+fn after_three_broadcasts() -> Machine<Text> {
+  var machine = Machine.new(new_member(window: 1))
   _ = machine.broadcast("tea")
   machine.restart(window: 3)
   for value in ["jam", "pie"] { _ = machine.broadcast(value) }
@@ -110,8 +89,8 @@ test "a smaller window is another group, as is another size or number of faults"
 }
 
 test "raising returns the journal's deliveries, and makes room for another member's broadcasts" {
-  var machine = Machine.new(window: 1)
-  machine.deliver(0, "tea")
+  var machine = Machine.new(new_member(window: 1))
+  deliver(edit machine, 0, "tea")
 
   var restored = machine.restore(window: 2)
   expect restored.deliveries
@@ -126,14 +105,14 @@ test "raising returns the journal's deliveries, and makes room for another membe
 }
 
 test "a snapshot that's damaged for its own window is damaged for a larger one" {
-  var machine = Machine.new(window: 3)
+  var machine = Machine.new(new_member(window: 3))
   _ = machine.member.receive(1, message(:propose, 1, 2, "tea"))
   machine.snapshot = Snapshot { ..machine.member.snapshot(), window: 1 }
   expect machine.restore(window: Size(each(1, 3))) fails RestoreError.damaged
 }
 
 test "a snapshot whose window is below 1 is damaged" {
-  var machine = Machine.new(window: 3)
+  var machine = Machine.new(new_member(window: 3))
   machine.snapshot.window = each(0, -1, Int.min_value())
   expect machine.restore(window: 3) fails RestoreError.damaged
 }
@@ -141,17 +120,17 @@ test "a snapshot whose window is below 1 is damaged" {
 const letters: List<Text> = ["a", "b", "c"]
 
 // With a window of 1, it has delivered each letter, and so has forgotten all but the last.
-fn after_letters() -> Machine {
-  var machine = Machine.new(window: 1)
-  for sequence, letter in letters { machine.deliver(sequence, letter) }
+fn after_letters() -> Machine<Text> {
+  var machine = Machine.new(new_member(window: 1))
+  for sequence, letter in letters { deliver(edit machine, sequence, letter) }
   machine
 }
 
 // It's raised from a snapshot that lacks those letters, and may then be saved and restored again.
-fn raised_after_letters(windows: [Size]) -> Machine {
+fn raised_after_letters(windows: [Size]) -> Machine<Text> {
   var machine = after_letters()
   for window in windows {
-    machine.snapshot = machine.member.snapshot()
+    machine.save()
     machine.restart(window)
   }
 
@@ -180,7 +159,7 @@ test "a raised member remembers a delivery for the whole of its new window" {
   for sequence in 3..6 {
     expect machine.member.receive(1, lie).misbehavior
       == [Misbehavior { member: 1, message: lie, offense: :contradiction("c") }]
-    machine.deliver(sequence, "tea")
+    deliver(edit machine, sequence, "tea")
   }
 
   expect machine.member.receive(1, lie) == Output {}
@@ -196,7 +175,7 @@ test "a member that's raised from its journal remembers what its new window has 
     misbehavior: [Misbehavior { member: 1, message: lie, offense: :contradiction("a") }],
   }
 
-  _ = machine.store(machine.member.receive(2, message(:echo, 1, 0, "a")))
+  machine.record(2, message(:echo, 1, 0, "a"))
   expect machine.restore(window: 3).member.snapshot() == machine.member.snapshot()
 
   // That entry is about a broadcast that this snapshot has forgotten.

@@ -5,7 +5,8 @@ import bracha {
 }
 import bytes
 import json
-import ./helpers { message, new_member, tea_broadcast }
+import ./helpers { after_tea, broadcast_tea, message, new_member }
+import ./machine { Machine }
 
 fn restore(snapshot: Snapshot<Text>, window: Size = 64) -> Member<Text> {
   Member.restore(Group.new(4, 1, window), 0, snapshot, []).member
@@ -159,7 +160,7 @@ test "a snapshot that lacks a huge number of its member's own broadcasts is refu
 }
 
 test "a member's own delivered broadcast may be missing, but mayn't lack its echo" {
-  var snapshot = tea_broadcast().member.snapshot()
+  var snapshot = after_tea().member.snapshot()
   _ = snapshot.broadcasts[0].echoes.choices.swap_remove(0)
   expect restore(snapshot) fails RestoreError.damaged
   expect restore(Snapshot { ..snapshot, broadcasts: [] }).delivered == [1, 0, 0, 0]
@@ -199,7 +200,8 @@ fn replay(snapshot: Snapshot<Text>, entries: [Entry<Text>]) -> Restored<Text> {
 }
 
 test "only the calls that change a member make entries" {
-  outputs = tea_broadcast().outputs
+  var machine = Machine.new(new_member())
+  outputs = broadcast_tea(edit machine)
   expect outputs.map(output => output.entry?.number) == [1, 2, none, 3, none, 4, 5, 6]
   expect outputs[3].misbehavior.map(report => report.offense) == [:misquote("tea")]
   expect outputs[4].misbehavior.map(report => report.offense) == [:contradiction("coffee")]
@@ -207,20 +209,20 @@ test "only the calls that change a member make entries" {
 }
 
 test "a member is restored from either snapshot and its journal, as JSON or as bytes" {
-  run = tea_broadcast()
+  machine = after_tea()
   lie = message(:echo, 0, 0, "coffee")
   is_halfway = each(false, true)
   is_json = each(false, true)
-  snapshot = if is_halfway { run.halfway } else { run.at_start }
+  snapshot = if is_halfway { machine.snapshot } else { new_member().snapshot() }
   var restored = if is_json {
     replay(
       json.decode<Snapshot<Text>>(json.encode(snapshot)),
-      run.entries().map(entry => json.decode<Entry<Text>>(json.encode(entry))),
+      machine.entries.map(entry => json.decode<Entry<Text>>(json.encode(entry))),
     )
   } else {
     replay(
       bytes.try_decode<Snapshot<Text>>(bytes.encode(snapshot)) else panic("unreadable"),
-      run.entries().filter_map(entry => bytes.try_decode<Entry<Text>>(bytes.encode(entry))),
+      machine.entries.filter_map(entry => bytes.try_decode<Entry<Text>>(bytes.encode(entry))),
     )
   }
 
@@ -238,39 +240,39 @@ test "a member is restored from either snapshot and its journal, as JSON or as b
 }
 
 test "a journal doesn't restore another member, or in another group" {
-  run = tea_broadcast()
-  (snapshot, entries) = (run.at_start, run.entries())
+  machine = after_tea()
+  (snapshot, entries) = (new_member().snapshot(), machine.entries)
   expect Member.restore(Group.new(4, 1), 1, snapshot, entries) fails RestoreError.other_member
   expect Member.restore(Group.new(4, 1, 32), 0, snapshot, entries) fails RestoreError.other_group
 }
 
 test "another member's entry is refused, even if its number is covered" {
-  run = tea_broadcast()
-  var entries = run.entries()
+  machine = after_tea()
+  var entries = machine.entries
   entries[each(0..6)].member = 1
-  expect replay(run.halfway, entries) fails RestoreError.other_member
+  expect replay(machine.snapshot, entries) fails RestoreError.other_member
 }
 
 fn numbered(numbers: [Int]) -> List<Entry<Text>> {
-  entries = tea_broadcast().entries()
+  entries = after_tea().entries
   numbers.map(number => entries[number - 1])
 }
 
 test "a gap or a repeat is refused, with the number that was due" {
-  run = tea_broadcast()
-  expect replay(run.at_start, numbered([1, 2, 4])) fails RestoreError.out_of_turn(3)
-  expect replay(run.at_start, numbered([1, 2, 2])) fails RestoreError.out_of_turn(3)
-  expect replay(run.halfway, numbered([5, 6])) fails RestoreError.out_of_turn(4)
+  machine = after_tea()
+  expect replay(new_member().snapshot(), numbered([1, 2, 4])) fails RestoreError.out_of_turn(3)
+  expect replay(new_member().snapshot(), numbered([1, 2, 2])) fails RestoreError.out_of_turn(3)
+  expect replay(machine.snapshot, numbered([5, 6])) fails RestoreError.out_of_turn(4)
 
-  unnumbered = Entry { ..run.entries()[0], number: each(0, Int.min_value()) }
-  expect replay(run.halfway, [unnumbered]) fails RestoreError.out_of_turn(4)
+  unnumbered = Entry { ..machine.entries[0], number: each(0, Int.min_value()) }
+  expect replay(machine.snapshot, [unnumbered]) fails RestoreError.out_of_turn(4)
 }
 
 test "entries that the snapshot covers are skipped, wherever they are" {
-  run = tea_broadcast()
-  expect replay(run.halfway, numbered([3, 3, 4, 1, 5, 6])).member.snapshot()
-    == run.member.snapshot()
-  expect replay(run.halfway, numbered([1])).member.snapshot() == run.halfway
+  machine = after_tea()
+  expect replay(machine.snapshot, numbered([3, 3, 4, 1, 5, 6])).member.snapshot()
+    == machine.member.snapshot()
+  expect replay(machine.snapshot, numbered([1])).member.snapshot() == machine.snapshot
 }
 
 test "an entry in turn is damaged if it wouldn't change the member as it says" {
@@ -287,7 +289,7 @@ test "an entry in turn is damaged if it wouldn't change the member as it says" {
     (0, message(:propose, 1, 1, "tea")),
   )
   entry = Entry { member: 0, number: 4, from, message: said }
-  expect replay(tea_broadcast().halfway, [entry]) fails RestoreError.damaged
+  expect replay(after_tea().snapshot, [entry]) fails RestoreError.damaged
 }
 
 test "restoring names the first of several faults" {
@@ -321,8 +323,8 @@ test "counts that would overflow are damage" {
 }
 
 test "no change to one stored byte makes reading or restoring panic" {
-  run = tea_broadcast()
-  stored = bytes.encode((run.halfway, run.entries()))
+  machine = after_tea()
+  stored = bytes.encode((machine.snapshot, machine.entries))
   var accepted = 0
   for at in 0..stored.size {
     for byte in 0..256 {

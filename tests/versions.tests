@@ -4,6 +4,7 @@ import bracha { BroadcastId, Entry, Group, Member, Message, Output, RestoreError
 import bytes { Bytes }
 import codec
 import json { Json }
+import ./machine { entry_of }
 
 data Dollars is Json, Bytes { amount: u16 }
 
@@ -31,10 +32,6 @@ fn read_as<New: Owned + Json + Bytes<bytes.Anywhere>, Old: Json + Bytes<bytes.An
     :bytes => bytes.try_decode<New>(bytes.encode(stored))
     :json => json.try_decode<New>(json.encode(stored))
   }
-}
-
-fn entry_of<T: Copy + Owned>(output: Output<T>) -> Entry<T> {
-  output.entry else panic("the call changed nothing")
 }
 
 // What a member that's alone has stored, once it has broadcast these values.

@@ -3,6 +3,7 @@ import bracha { BroadcastId, Entry, Group, Member, Message, Snapshot }
 import bytes { Bytes }
 import codec
 import json { Json }
+import ./machine { entry_of }
 
 data Payment is Json, Bytes { payee: Text, cents: Int }
 
@@ -25,7 +26,7 @@ test "a proposal's JSON" {
 // Users keep these on disk, so later versions have to go on reading them.
 test "the stored forms of an entry and a snapshot" {
   var member = Member<Text>.new(Group.new(4, 1), 2)
-  entry = member.broadcast("tea").entry else panic("a broadcast makes an entry")
+  entry = entry_of(member.broadcast("tea"))
   expect json.encode(entry)
     == `{"member":2,"number":1,"from":2,`
       + `"message":{"id":{"sender":2,"sequence":0},"round":"propose","value":"tea"}}`
