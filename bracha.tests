@@ -1,9 +1,4 @@
-// Member 0 of a group of four, one of which may be faulty.
-fn new_member(window: Size = 64) -> Member<Text> { Member.new(Group.new(4, 1, window), 0) }
-
-fn message(round: Round, sender: Int, sequence: Int, value: Str) -> Message<Text> {
-  Message { id: BroadcastId { sender, sequence }, round, value }
-}
+import ./tests/helpers { message, new_member }
 
 // Receives a message that has to go on record, in the member's next entry. Returns the rest of the
 // output.

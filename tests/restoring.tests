@@ -8,15 +8,20 @@ import json
 import ./helpers { after_tea, broadcast_tea, message, new_member }
 import ./machine { Machine }
 
-fn restore(snapshot: Snapshot<Text>, window: Size = 64) -> Member<Text> {
-  Member.restore(Group.new(4, 1, window), 0, snapshot, []).member
+// Restores member 0 of the group that `new_member` makes.
+fn restore(
+  snapshot: Snapshot<Text>,
+  entries: [Entry<Text>] = [],
+  window: Size = 64,
+) -> Restored<Text> {
+  Member.restore(Group.new(4, 1, window), 0, snapshot, entries)
 }
 
 test "a restored member doesn't echo a second proposal" {
   var member = new_member()
   expect member.receive(3, message(:propose, 3, 0, "tea")).messages == [message(:echo, 3, 0, "tea")]
 
-  member = restore(member.snapshot())
+  member = restore(member.snapshot()).member
   second = message(:propose, 3, 0, "coffee")
   expect member.receive(3, second) == Output {
     misbehavior: [Misbehavior { member: 3, message: second, offense: :contradiction("tea") }],
@@ -28,7 +33,7 @@ test "a restored member lists an equivocation's values in the order that it firs
   _ = member.receive(2, message(:echo, 3, 0, "milk"))
   _ = member.receive(1, message(:echo, 3, 0, "coffee"))
 
-  member = restore(member.snapshot())
+  member = restore(member.snapshot()).member
   reports = member.receive(3, message(:propose, 3, 0, "tea")).misbehavior
   expect reports.map(report => report.offense) == [:equivocation(["milk", "coffee"])]
 }
@@ -76,14 +81,14 @@ fn full_snapshot() -> Snapshot<Text> {
 test "a snapshot may reach the limit on state" {
   snapshot = full_snapshot()
   expect snapshot.broadcasts.map(saved => saved.id.sequence) == [3, 4, 5, 6]
-  expect restore(snapshot, window: 2).snapshot() == snapshot
+  expect restore(snapshot, window: 2).member.snapshot() == snapshot
 }
 
 test "a delivered broadcast that a snapshot leaves out is forgotten, even within the window" {
   var snapshot = full_snapshot()
   expect snapshot.broadcasts.remove(0).id.sequence == 3
 
-  var member = restore(snapshot, window: 2)
+  var member = restore(snapshot, window: 2).member
   expect member.receive(3, message(:propose, 3, 3, "coffee")) == Output {}
   expect member.answer([0, 0, 0, 3], _ => "tea").messages
     == [message(:ready, 3, 3, "tea"), message(:ready, 3, 4, "tea")]
@@ -143,7 +148,7 @@ test "a snapshot is refused if it has lost one of its member's own undelivered p
   _ = member.broadcast("tea")
   var snapshot = member.snapshot()
   window = Size(each(64, 100))
-  expect restore(snapshot, window).next_sequence == 1
+  expect restore(snapshot, window: window).member.next_sequence == 1
 
   match each(0..3) {
     0 => snapshot.broadcasts.clear()
@@ -151,7 +156,7 @@ test "a snapshot is refused if it has lost one of its member's own undelivered p
     else => snapshot.next_sequence = 2
   }
 
-  expect restore(snapshot, window) fails RestoreError.damaged
+  expect restore(snapshot, window: window) fails RestoreError.damaged
 }
 
 test "a snapshot that lacks a huge number of its member's own broadcasts is refused at once" {
@@ -163,7 +168,7 @@ test "a member's own delivered broadcast may be missing, but mayn't lack its ech
   var snapshot = after_tea().member.snapshot()
   _ = snapshot.broadcasts[0].echoes.choices.swap_remove(0)
   expect restore(snapshot) fails RestoreError.damaged
-  expect restore(Snapshot { ..snapshot, broadcasts: [] }).delivered == [1, 0, 0, 0]
+  expect restore(Snapshot { ..snapshot, broadcasts: [] }).member.delivered == [1, 0, 0, 0]
 }
 
 test "a snapshot is refused if its own votes show that a delivery is overdue" {
@@ -171,13 +176,13 @@ test "a snapshot is refused if its own votes show that a delivery is overdue" {
   for from in [1, 2] { _ = member.receive(from, message(:ready, 1, 0, "tea")) }
   snapshot = member.snapshot()
   expect restore(Snapshot { ..snapshot, delivered: [0, 0, 0, 0] }) fails RestoreError.damaged
-  expect restore(Snapshot { ..snapshot, broadcasts: [] }).delivered == [0, 1, 0, 0]
+  expect restore(Snapshot { ..snapshot, broadcasts: [] }).member.delivered == [0, 1, 0, 0]
 }
 
 test "a delivery that's waiting for an earlier one isn't overdue" {
   var member = new_member()
   for from in [1, 2] { _ = member.receive(from, message(:ready, 1, 1, "jam")) }
-  member = restore(member.snapshot())
+  member = restore(member.snapshot()).member
   expect member.delivered == [0, 0, 0, 0]
 
   deliveries =
@@ -185,19 +190,15 @@ test "a delivery that's waiting for an earlier one isn't overdue" {
   expect deliveries.map(delivery => delivery.value) == ["tea", "jam"]
 }
 
-test "nor is a value that too many liars are ready with, if the member is ready with another" {
+test "a quorum of liars' readies makes no delivery overdue, if the member's own ready differs" {
   var member = new_member()
   _ = member.receive(1, message(:propose, 1, 0, "tea"))
   for from in [1, 2] { _ = member.receive(from, message(:echo, 1, 0, "tea")) }
   for from in [1, 2, 3] { _ = member.receive(from, message(:ready, 1, 0, "jam")) }
-  expect restore(member.snapshot()).delivered == [0, 0, 0, 0]
+  expect restore(member.snapshot()).member.delivered == [0, 0, 0, 0]
 }
 
 const tea = Delivery<Text> { id: BroadcastId { sender: 0, sequence: 0 }, value: "tea" }
-
-fn replay(snapshot: Snapshot<Text>, entries: [Entry<Text>]) -> Restored<Text> {
-  Member.restore(Group.new(4, 1), 0, snapshot, entries)
-}
 
 test "only the calls that change a member make entries" {
   var machine = Machine.new(new_member())
@@ -215,12 +216,12 @@ test "a member is restored from either snapshot and its journal, as JSON or as b
   is_json = each(false, true)
   snapshot = if is_halfway { machine.snapshot } else { new_member().snapshot() }
   var restored = if is_json {
-    replay(
+    restore(
       json.decode<Snapshot<Text>>(json.encode(snapshot)),
       machine.entries.map(entry => json.decode<Entry<Text>>(json.encode(entry))),
     )
   } else {
-    replay(
+    restore(
       bytes.try_decode<Snapshot<Text>>(bytes.encode(snapshot)) else panic("unreadable"),
       machine.entries.filter_map(entry => bytes.try_decode<Entry<Text>>(bytes.encode(entry))),
     )
@@ -250,7 +251,7 @@ test "another member's entry is refused, even if its number is covered" {
   machine = after_tea()
   var entries = machine.entries
   entries[each(0..6)].member = 1
-  expect replay(machine.snapshot, entries) fails RestoreError.other_member
+  expect restore(machine.snapshot, entries) fails RestoreError.other_member
 }
 
 fn numbered(numbers: [Int]) -> List<Entry<Text>> {
@@ -260,19 +261,19 @@ fn numbered(numbers: [Int]) -> List<Entry<Text>> {
 
 test "a gap or a repeat is refused, with the number that was due" {
   machine = after_tea()
-  expect replay(new_member().snapshot(), numbered([1, 2, 4])) fails RestoreError.out_of_turn(3)
-  expect replay(new_member().snapshot(), numbered([1, 2, 2])) fails RestoreError.out_of_turn(3)
-  expect replay(machine.snapshot, numbered([5, 6])) fails RestoreError.out_of_turn(4)
+  expect restore(new_member().snapshot(), numbered([1, 2, 4])) fails RestoreError.out_of_turn(3)
+  expect restore(new_member().snapshot(), numbered([1, 2, 2])) fails RestoreError.out_of_turn(3)
+  expect restore(machine.snapshot, numbered([5, 6])) fails RestoreError.out_of_turn(4)
 
   unnumbered = Entry { ..machine.entries[0], number: each(0, Int.min_value()) }
-  expect replay(machine.snapshot, [unnumbered]) fails RestoreError.out_of_turn(4)
+  expect restore(machine.snapshot, [unnumbered]) fails RestoreError.out_of_turn(4)
 }
 
 test "entries that the snapshot covers are skipped, wherever they are" {
   machine = after_tea()
-  expect replay(machine.snapshot, numbered([3, 3, 4, 1, 5, 6])).member.snapshot()
+  expect restore(machine.snapshot, numbered([3, 3, 4, 1, 5, 6])).member.snapshot()
     == machine.member.snapshot()
-  expect replay(machine.snapshot, numbered([1])).member.snapshot() == machine.snapshot
+  expect restore(machine.snapshot, numbered([1])).member.snapshot() == machine.snapshot
 }
 
 test "an entry in turn is damaged if it wouldn't change the member as it says" {
@@ -289,7 +290,7 @@ test "an entry in turn is damaged if it wouldn't change the member as it says" {
     (0, message(:propose, 1, 1, "tea")),
   )
   entry = Entry { member: 0, number: 4, from, message: said }
-  expect replay(after_tea().snapshot, [entry]) fails RestoreError.damaged
+  expect restore(after_tea().snapshot, [entry]) fails RestoreError.damaged
 }
 
 test "restoring names the first of several faults" {
@@ -297,21 +298,21 @@ test "restoring names the first of several faults" {
   var snapshot = Snapshot { ..new_member().snapshot(), size: 5, member: 1, last_entry: -1 }
   var entry = Entry { member: 2, number: 5, from: 9, message: message(:echo, 1, 0, "tea") }
   expect Member.restore(group, 4, snapshot, [entry]) fails NotAMember { member: 4 }
-  expect replay(snapshot, [entry]) fails RestoreError.other_group
+  expect restore(snapshot, [entry]) fails RestoreError.other_group
 
   snapshot.size = 4
-  expect replay(snapshot, [entry]) fails RestoreError.other_member
+  expect restore(snapshot, [entry]) fails RestoreError.other_member
   snapshot.member = 0
-  expect replay(snapshot, [entry]) fails RestoreError.damaged
+  expect restore(snapshot, [entry]) fails RestoreError.damaged
   snapshot.last_entry = 0
-  expect replay(snapshot, [entry]) fails RestoreError.other_member
+  expect restore(snapshot, [entry]) fails RestoreError.other_member
 
   entry.member = 0
-  expect replay(snapshot, [entry]) fails RestoreError.out_of_turn(1)
+  expect restore(snapshot, [entry]) fails RestoreError.out_of_turn(1)
   entry.number = 1
-  expect replay(snapshot, [entry]) fails RestoreError.damaged
+  expect restore(snapshot, [entry]) fails RestoreError.damaged
   entry.from = 2
-  expect replay(snapshot, [entry]).member.last_entry == 1
+  expect restore(snapshot, [entry]).member.last_entry == 1
 }
 
 test "counts that would overflow are damage" {
@@ -319,7 +320,7 @@ test "counts that would overflow are damage" {
   snapshot = Snapshot { ..new_member().snapshot(), delivered: [0, 0, 0, last] }
   ready = message(:ready, 3, last, "tea")
   entries = [1, 2].map(from => Entry { member: 0, number: from, from, message: ready })
-  expect replay(snapshot, entries) fails RestoreError.damaged
+  expect restore(snapshot, entries) fails RestoreError.damaged
 }
 
 test "no change to one stored byte makes reading or restoring panic" {
@@ -332,7 +333,7 @@ test "no change to one stored byte makes reading or restoring panic" {
       damaged[at] = u8(byte)
       (snapshot, entries) =
         bytes.try_decode<(Snapshot<Text>, List<Entry<Text>>)>(damaged) else continue
-      _ = replay(snapshot, entries) catch _ { continue }
+      _ = restore(snapshot, entries) catch _ { continue }
       accepted += 1
     }
   }
