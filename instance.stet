@@ -1,4 +1,7 @@
-// One member's part in one broadcast. These are the rules of Bracha's protocol.
+// One member's part in one broadcast. The rules of Bracha's protocol are `hear`, which says when a
+// member echoes and when it's ready, and `accepted`, which says when it may deliver.
+
+part proofs/instance
 
 import ./group { Group }
 import ./messages { BroadcastId, Round }
@@ -48,66 +51,6 @@ pub fn Instance.new(group: Group, me: Int, sender: Int) -> Instance<T> {
     echoes: Tally.new(group.size),
     readies: Tally.new(group.size),
   }
-}
-
-pub fn Instance.save(self, id: BroadcastId) -> SavedBroadcast<T> {
-  claim result.id == id and @is_saved_as(result)
-
-  SavedBroadcast { id, echoes: @echoes.save(), readies: @readies.save() }
-}
-
-pub spec fn Instance.is_saved_as(self, saved: SavedBroadcast<T>) -> Bool {
-  @echoes.is_saved_as(saved.echoes) and @readies.is_saved_as(saved.readies)
-}
-
-// Whether two instances differ in nothing but their group's window.
-pub spec fn Instance.is_like(self, other: Instance<T>) -> Bool {
-  @group.is_like(other.group)
-    and @me == other.me
-    and @sender == other.sender
-    and @proposal == other.proposal
-    and @echoes.is_copy_of(other.echoes)
-    and @readies.is_copy_of(other.readies)
-    and @dissenters == other.dissenters
-}
-
-spec fn Instance.is_for(self, group: Group, me: Int, sender: Int) -> Bool {
-  @group.is_like(group) and @me == me and @sender == sender
-}
-
-// Returns none if this member couldn't have saved these votes.
-pub fn Instance.restore(group: Group, me: Int, saved: SavedBroadcast<T>) -> Instance<T>? {
-  require group.has(me) and group.has(saved.id.sender)
-  claim if result is some(instance) {
-    instance.group == group and instance.is_for(group, me, saved.id.sender)
-  }
-
-  claim every original: Instance<T> {
-    if original.is_for(group, me, saved.id.sender) and original.is_saved_as(saved) {
-      result is some(instance) and instance.is_like(original)
-    }
-  }
-
-  echoes = try Tally.restore(group.size, saved.echoes)
-  readies = try Tally.restore(group.size, saved.readies)
-  has_kept_rules = if readies.vote_of(me) is some(value) {
-    echoes.support(value) >= group.echo_quorum() or readies.support(value) > group.join_quorum()
-  } else {
-    not echoes.reaches(group.echo_quorum()) and not readies.reaches(group.join_quorum())
-  }
-
-  if not has_kept_rules { return none }
-  proposal: T? = echoes.vote_of(me)
-  dissenters = if proposal is some(told) { count_dissenters(echoes, readies, told) } else { 0 }
-
-  // Copies of the tallies have the same dissenters.
-  prove every original: Instance<T> {
-    if original.is_for(group, me, saved.id.sender) and original.is_saved_as(saved) {
-      proposal == original.proposal and dissenters == original.dissenters
-    }
-  }
-
-  Instance { group, me, sender: saved.id.sender, proposal, echoes, readies, dissenters }
 }
 
 // The value that a member gave in a round, if it has been heard from.
@@ -199,43 +142,6 @@ pub fn Instance.hear(edit self, member: Int, round: Round, value: T) -> List<Rou
   replies
 }
 
-// A claim can't call `hear` itself, since that edits its instance.
-pub fn Instance.after_hearing(self, member: Int, round: Round, value: T) -> Instance<T>? {
-  if not @group.has(member) or @statement(member, round) is not none { return none }
-  if (if round == :propose { member != @sender } else { member == @me }) { return none }
-  var next = self
-  _ = next.hear(member, round, value)
-  next
-}
-
-// The window and the hash tables make no difference to what an instance does with a statement.
-pub proof fn Instance.hears_alike(self, other: Instance<T>, member: Int, round: Round, value: T) {
-  require @is_like(other)
-  claim if @after_hearing(member, round, value) is some(mine)
-      and other.after_hearing(member, round, value) is some(theirs) {
-    mine.is_like(theirs)
-  }
-
-  @echoes.adds_alike(other.echoes, if round == :propose { @me } else { member }, value)
-  @readies.adds_alike(other.readies, member, value)
-  @readies.adds_alike(other.readies, @me, value)
-  if @readies.with_vote(member, value) is some(mine)
-      and other.readies.with_vote(member, value) is some(theirs) {
-    mine.adds_alike(theirs, @me, value)
-  }
-
-  if @after_hearing(member, round, value) is some(mine)
-      and other.after_hearing(member, round, value) is some(theirs) {
-    prove mine.echoes.is_copy_of(theirs.echoes)
-    prove mine.readies.is_copy_of(theirs.readies)
-  }
-}
-
-pub proof fn Instance.has_same_rivals(self, other: Instance<T>) {
-  require @is_like(other)
-  claim @rivals() == other.rivals()
-}
-
 // The value to deliver, once enough members are ready with it. This member is always one of them,
 // since it joins in before there are that many.
 pub fn Instance.accepted(self) -> read T? {
@@ -288,36 +194,6 @@ spec fn dissent<T: Key + Copy + Owned>(echoes: Tally<T>, readies: Tally<T>, told
     .count(member => echoes.opposes(member, told) or readies.opposes(member, told))
 }
 
-// A vote only changes whether its own member is a dissenter.
-proof fn dissent_after_vote<T: Key + Copy + Owned>(
-  echoes: Tally<T>,
-  readies: Tally<T>,
-  new_echoes: Tally<T>,
-  new_readies: Tally<T>,
-  voter: Int,
-  told: T,
-) {
-  require 0 <= voter < echoes.group_size and new_echoes.group_size == echoes.group_size
-  require every other: Int {
-    other == voter
-      or (new_echoes.vote_of(other) == echoes.vote_of(other)
-        and new_readies.vote_of(other) == readies.vote_of(other))
-  }
-
-  spec was_dissenter = echoes.opposes(voter, told) or readies.opposes(voter, told)
-  spec is_dissenter = new_echoes.opposes(voter, told) or new_readies.opposes(voter, told)
-
-  claim dissent(new_echoes, new_readies, told) - dissent(echoes, readies, told)
-    == Int(is_dissenter) - Int(was_dissenter)
-
-  count_differs_at(
-    range_list(0, echoes.group_size),
-    voter,
-    member => echoes.opposes(member, told) or readies.opposes(member, told),
-    member => new_echoes.opposes(member, told) or new_readies.opposes(member, told),
-  )
-}
-
 fn count_dissenters<T: Key + Copy + Owned>(echoes: Tally<T>, readies: Tally<T>, told: T) -> Size {
   claim result == dissent(echoes, readies, told)
 
@@ -329,14 +205,43 @@ fn count_dissenters<T: Key + Copy + Owned>(echoes: Tally<T>, readies: Tally<T>, 
   count
 }
 
-// A member is ready by the time that all but `faults` have echoed a value, or more than `faults`
-// are ready with it.
-pub proof fn Instance.is_ready_when_due(self, value: T) {
-  claim if @statement(@me, :ready) is none {
-    @support(:echo, value) < @group.size - @group.faults
-      and @support(:ready, value) <= @group.faults
+pub fn Instance.save(self, id: BroadcastId) -> SavedBroadcast<T> {
+  claim result.id == id and @is_saved_as(result)
+
+  SavedBroadcast { id, echoes: @echoes.save(), readies: @readies.save() }
+}
+
+// Returns none if this member couldn't have saved these votes.
+pub fn Instance.restore(group: Group, me: Int, saved: SavedBroadcast<T>) -> Instance<T>? {
+  require group.has(me) and group.has(saved.id.sender)
+  claim if result is some(instance) {
+    instance.group == group and instance.is_for(group, me, saved.id.sender)
   }
 
-  prove @support(:echo, value) == @echoes.support(value)
-  prove @support(:ready, value) == @readies.support(value)
+  claim every original: Instance<T> {
+    if original.is_for(group, me, saved.id.sender) and original.is_saved_as(saved) {
+      result is some(instance) and instance.is_like(original)
+    }
+  }
+
+  echoes = try Tally.restore(group.size, saved.echoes)
+  readies = try Tally.restore(group.size, saved.readies)
+  has_kept_rules = if readies.vote_of(me) is some(value) {
+    echoes.support(value) >= group.echo_quorum() or readies.support(value) > group.join_quorum()
+  } else {
+    not echoes.reaches(group.echo_quorum()) and not readies.reaches(group.join_quorum())
+  }
+
+  if not has_kept_rules { return none }
+  proposal: T? = echoes.vote_of(me)
+  dissenters = if proposal is some(told) { count_dissenters(echoes, readies, told) } else { 0 }
+
+  // Copies of the tallies have the same dissenters.
+  prove every original: Instance<T> {
+    if original.is_for(group, me, saved.id.sender) and original.is_saved_as(saved) {
+      proposal == original.proposal and dissenters == original.dissenters
+    }
+  }
+
+  Instance { group, me, sender: saved.id.sender, proposal, echoes, readies, dissenters }
 }
