@@ -16,8 +16,8 @@ pub type Instance<T: Key + Copy + Owned> {
   proposal: T?,
   echoes: Tally<T>,
   readies: Tally<T>,
-  // How many members back something other than the proposal.
-  dissenters: Size = 0,
+  // How many of the other members back something other than the proposal.
+  dissenters: Int = 0,
 }
   claim @group.has(@me) and @group.has(@sender)
   claim @echoes.group_size == @group.size and @readies.group_size == @group.size
@@ -34,7 +34,8 @@ pub type Instance<T: Key + Copy + Owned> {
         and @readies.support(value) < @group.join_quorum()
     }
   }
-  claim @dissenters == if @proposal is some(told) { dissent(@echoes, @readies, told) } else { 0 }
+  claim @dissenters
+    == if @proposal is some(told) { dissent(@echoes, @readies, @me, told) } else { 0 }
 
 pub fn Instance.new(group: Group, me: Int, sender: Int) -> Instance<T> {
   require group.has(me) and group.has(sender)
@@ -95,14 +96,17 @@ pub fn Instance.hear(edit self, member: Int, round: Round, value: T) -> List<Rou
       and (@support(:echo, value) >= @group.echo_quorum()
         or @support(:ready, value) - Int(result.has(:ready)) >= @group.join_quorum()))
 
-  dissents = @proposal is some(told) and told != value
-  was_counted = dissents
-    and @proposal is some(told)
-    and (@echoes.opposes(member, told) or @readies.opposes(member, told))
+  // The dissenters are counted when the proposal arrives, and then one by one.
+  if round == :propose {
+    @dissenters = count_dissenters(@echoes, @readies, @me, value)
+  } else if @proposal is some(told) and value != told {
+    if not dissents(@echoes, @readies, member, told) { @dissenters += 1 }
+  }
+
+  // A proposal is echoed, and a vote is counted.
   var replies = List<Round>()
   match round {
     :propose => {
-      @dissenters = count_dissenters(@echoes, @readies, value)
       @proposal = value
       @echoes.add(@me, value)
       replies.push(:echo)
@@ -111,7 +115,6 @@ pub fn Instance.hear(edit self, member: Int, round: Round, value: T) -> List<Rou
     :ready => @readies.add(member, value)
   }
 
-  spec heard = @readies
   becomes_ready = @readies.vote_of(@me) is none
     and (@echoes.support(value) >= @group.echo_quorum()
       or @readies.support(value) >= @group.join_quorum())
@@ -120,25 +123,15 @@ pub fn Instance.hear(edit self, member: Int, round: Round, value: T) -> List<Rou
     replies.push(:ready)
   }
 
-  prove if @proposal is some(told) {
-    dissent(@echoes, @readies, told)
-      == @dissenters + if dissents { Int(not was_counted) + Int(becomes_ready) } else { 0 }
-  } by {
-    spec voter = if round == :propose { @me } else { member }
+  proof {
     if @proposal is some(told) {
-      dissent_after_vote(old @echoes, old @readies, @echoes, heard, voter, told)
-      dissent_after_vote(@echoes, heard, @echoes, @readies, @me, told)
+      dissent_after_vote(old @echoes, old @readies, @echoes, @readies, @me, member, told)
     }
+
+    prove @support(:echo, value) == @echoes.support(value)
+    prove @support(:ready, value) == @readies.support(value)
   }
 
-  // If this member has just joined in, it's a dissenter too.
-  if dissents {
-    if not was_counted { @dissenters += 1 }
-    if becomes_ready { @dissenters += 1 }
-  }
-
-  prove @support(:echo, value) == @echoes.support(value)
-  prove @support(:ready, value) == @readies.support(value)
   replies
 }
 
@@ -156,7 +149,17 @@ pub fn Instance.accepted(self) -> read T? {
 
 // Whether the sender must have told some honest member something other than it told this one. If
 // this member is the sender, it knows that it didn't, and that the dissenters are lying.
-pub fn Instance.shows_equivocation(self) -> Bool { @sender != @me and @dissenters > @group.faults }
+pub fn Instance.shows_equivocation(self) -> Bool {
+  // It would make no difference to count this member's own ready.
+  claim result
+    == (@sender != @me
+      and @proposal is some(told)
+      and range_list(0, @group.size).count(member => dissents(@echoes, @readies, member, told))
+        > @group.faults)
+
+  proof if @proposal is some(told) { @dissents_after_others(told) }
+  @sender != @me and @dissenters > @group.faults
+}
 
 // The values that members back, apart from the proposal.
 pub fn Instance.rivals(self) -> List<T> {
@@ -188,18 +191,39 @@ pub spec fn Instance.has_rivals(self, values: [T]) -> Bool {
   }
 }
 
-// How many members have echoed, or are ready with, some other value than `told`.
-spec fn dissent<T: Key + Copy + Owned>(echoes: Tally<T>, readies: Tally<T>, told: T) -> Int {
-  range_list(0, echoes.group_size)
-    .count(member => echoes.opposes(member, told) or readies.opposes(member, told))
+// Whether a member has echoed, or is ready with, some other value than `told`.
+fn dissents<T: Key + Copy + Owned>(
+  echoes: Tally<T>,
+  readies: Tally<T>,
+  member: Int,
+  told: T,
+) -> Bool {
+  echoes.opposes(member, told) or readies.opposes(member, told)
 }
 
-fn count_dissenters<T: Key + Copy + Owned>(echoes: Tally<T>, readies: Tally<T>, told: T) -> Size {
-  claim result == dissent(echoes, readies, told)
+// How many members dissent, apart from `me`.
+spec fn dissent<T: Key + Copy + Owned>(
+  echoes: Tally<T>,
+  readies: Tally<T>,
+  me: Int,
+  told: T,
+) -> Int {
+  range_list(0, echoes.group_size).count(
+    member => member != me and (echoes.opposes(member, told) or readies.opposes(member, told))
+  )
+}
+
+fn count_dissenters<T: Key + Copy + Owned>(
+  echoes: Tally<T>,
+  readies: Tally<T>,
+  me: Int,
+  told: T,
+) -> Size {
+  claim result == dissent(echoes, readies, me, told)
 
   var count: Size = 0
   for member in 0..echoes.group_size {
-    if echoes.opposes(member, told) or readies.opposes(member, told) { count += 1 }
+    if member != me and dissents(echoes, readies, member, told) { count += 1 }
   }
 
   count
@@ -234,7 +258,7 @@ pub fn Instance.restore(group: Group, me: Int, saved: SavedBroadcast<T>) -> Inst
 
   if not has_kept_rules { return none }
   proposal: T? = echoes.vote_of(me)
-  dissenters = if proposal is some(told) { count_dissenters(echoes, readies, told) } else { 0 }
+  dissenters = if proposal is some(told) { count_dissenters(echoes, readies, me, told) } else { 0 }
 
   // Copies of the tallies have the same dissenters.
   prove every original: Instance<T> {

@@ -2,34 +2,58 @@
 
 part of instance
 
-// A vote only changes whether its own member is a dissenter.
+// A vote only changes whether its own member is a dissenter, whatever `me` says in reply.
 proof fn dissent_after_vote<T: Key + Copy + Owned>(
   echoes: Tally<T>,
   readies: Tally<T>,
   new_echoes: Tally<T>,
   new_readies: Tally<T>,
+  me: Int,
   voter: Int,
   told: T,
 ) {
   require 0 <= voter < echoes.group_size and new_echoes.group_size == echoes.group_size
   require every other: Int {
     other == voter
+      or other == me
       or (new_echoes.vote_of(other) == echoes.vote_of(other)
         and new_readies.vote_of(other) == readies.vote_of(other))
   }
 
-  spec was_dissenter = echoes.opposes(voter, told) or readies.opposes(voter, told)
-  spec is_dissenter = new_echoes.opposes(voter, told) or new_readies.opposes(voter, told)
+  spec was_dissenter = voter != me and dissents(echoes, readies, voter, told)
+  spec is_dissenter = voter != me and dissents(new_echoes, new_readies, voter, told)
 
-  claim dissent(new_echoes, new_readies, told) - dissent(echoes, readies, told)
+  claim dissent(new_echoes, new_readies, me, told) - dissent(echoes, readies, me, told)
     == Int(is_dissenter) - Int(was_dissenter)
 
   count_differs_at(
     range_list(0, echoes.group_size),
     voter,
-    member => echoes.opposes(member, told) or readies.opposes(member, told),
-    member => new_echoes.opposes(member, told) or new_readies.opposes(member, told),
+    member => member != me and dissents(echoes, readies, member, told),
+    member => member != me and dissents(new_echoes, new_readies, member, told),
   )
+}
+
+// A member only turns against the proposal once more than `faults` others have.
+proof fn Instance.dissents_after_others(self, told: T) {
+  require @proposal == told
+
+  spec members = range_list(0, @group.size)
+
+  claim (members.count(member => dissents(@echoes, @readies, member, told)) > @group.faults)
+    == (@dissenters > @group.faults)
+
+  count_differs_at(
+    members,
+    @me,
+    member => dissents(@echoes, @readies, member, told),
+    member => member != @me and dissents(@echoes, @readies, member, told),
+  )
+  if @readies.vote_of(@me) is some(value) and value != told {
+    prove @echoes.support(value) <= @dissenters
+    prove @readies.support(value)
+      <= members.count(member => dissents(@echoes, @readies, member, told))
+  }
 }
 
 // A member is ready by the time that all but `faults` have echoed a value, or more than `faults`
