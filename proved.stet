@@ -14,6 +14,22 @@ import ./bracha {
   RestoreError, Snapshot, Step, answers_are_equal,
 }
 
+// The claims need a limit on a member's counts, and all four limits follow from this one. A
+// snapshot restores if its counts are within it. It isn't taken from the code's `max_count`, so
+// that lowering that would break a proof.
+const snapshot_limit = 1 << 62
+
+// A journal restores if its member's counts are within this. It's lower since restoring limits an
+// entry's broadcast number too, and that may be up to a window beyond all of the member's counts.
+const journal_limit = snapshot_limit / 2
+
+// A restored member's counts are within this. It's higher since one entry may deliver a whole
+// window.
+const restored_limit = snapshot_limit + snapshot_limit / 4
+
+// No call overflows while its member's counts are within this.
+const safe_limit = snapshot_limit + snapshot_limit / 2
+
 data Packet { from: Int, message: Message<Int> }
 
 // A packet that a member has taken, and so needn't be offered again.
@@ -240,7 +256,7 @@ pub fn Network.answer(self, me: Int, position: [Int]) -> List<Message<Int>> {
 // window. Messages that were sent before that may still arrive after it.
 pub fn Network.raise_window(edit self, group: Group) {
   proved require group.is_like(@history.group) and group.window >= @history.group.window
-  proved require every member in @members { member.has_counts_within(1 << 62) }
+  proved require every member in @members { member.has_counts_within(snapshot_limit) }
   claim never panics
   claim @history.group == group
 
@@ -266,7 +282,7 @@ pub fn Network.raise_window(edit self, group: Group) {
 
 fn raised(member: Member<Int>, group: Group) -> Member<Int> {
   proved require group.is_like(member.group) and group.window >= member.group.window
-  proved require member.has_counts_within(1 << 62) and member.can_carry_on()
+  proved require member.has_counts_within(snapshot_limit) and member.can_carry_on()
   claim result.group == group and result.is_raised_from(member)
 
   Member.restore(group, member.me, member.snapshot(), []).member catch _ { never }
@@ -327,7 +343,7 @@ pub fn Observer.receive(edit self, from: Int, message: Message<Int>) {
 
 pub fn Observer.raise_window(edit self, group: Group) {
   proved require group.is_like(@member.group) and group.window >= @member.group.window
-  proved require @member.has_counts_within(1 << 62)
+  proved require @member.has_counts_within(snapshot_limit)
 
   member = raised(@member, group)
   proof member.raising_keeps_records(@member)
@@ -335,30 +351,28 @@ pub fn Observer.raise_window(edit self, group: Group) {
 }
 
 // The `must` line allows the guards on counts. They can't fail either, while a member's counts are
-// within this limit. Restoring leaves them far below it, whatever was stored.
-const safe_count = 3 << 61
-
+// safe. Restoring leaves them far below that limit, whatever was stored.
 pub fn restore_anything(
   group: Group,
   me: Int,
   snapshot: Snapshot<Int>,
   entries: [Entry<Int>],
 ) -> Member<Int> {
-  claim if succeeds { result.has_counts_within(safe_count - (1 << 60)) }
+  claim if succeeds { result.has_counts_within(restored_limit) }
 
   Member.restore(group, me, snapshot, entries).member
 }
 
 // A guard is only proved for the payloads that this file uses, and the rest of it uses Int.
 pub fn broadcast_text(edit member: Member<Text>, value: Text) -> Output<Text> {
-  proved require member.has_counts_within(safe_count)
+  proved require member.has_counts_within(safe_limit)
   claim never panics
 
   member.broadcast(value)
 }
 
 pub fn receive_text(edit member: Member<Text>, from: Int, message: Message<Text>) -> Output<Text> {
-  proved require member.has_counts_within(safe_count)
+  proved require member.has_counts_within(safe_limit)
   claim never panics
 
   member.receive(from, message)

@@ -125,7 +125,7 @@ internal spec fn Member.has_handled(
 
 // Whether it has delivered all that it can: no sender's next broadcast has the readies that it
 // needs.
-internal spec fn Member.is_caught_up(self) -> Bool {
+internal spec fn Member.has_nothing_overdue(self) -> Bool {
   every sender in 0..@group.size { not @can_deliver(sender) }
 }
 
@@ -146,7 +146,9 @@ internal spec fn Member.holds_own_proposals(self) -> Bool {
 }
 
 // A member that lacked either of these would be stuck, whatever its peers sent it.
-internal spec fn Member.can_carry_on(self) -> Bool { @is_caught_up() and @holds_own_proposals() }
+internal spec fn Member.can_carry_on(self) -> Bool {
+  @has_nothing_overdue() and @holds_own_proposals()
+}
 
 // What a call mustn't leave undone. The proof that broadcasts get through knows this about it too.
 internal spec fn Member.has_kept_up(self, output: Output<T>, before: Member<T>) -> Bool {
@@ -162,7 +164,9 @@ internal spec fn Member.has_kept_up(self, output: Output<T>, before: Member<T>) 
     @support(Message { id: delivery.id, round: :ready, value: delivery.value }) > 2 * @group.faults
   }
 
-  loses_nothing and delivers_on_quorum and (@is_caught_up() or not before.is_caught_up())
+  loses_nothing
+    and delivers_on_quorum
+    and (@has_nothing_overdue() or not before.has_nothing_overdue())
 }
 
 // Whether a message is itself the offense that a report says it is.
@@ -311,27 +315,6 @@ spec fn exposes<T: Key + Copy + Owned>(reports: [Misbehavior<T>], id: BroadcastI
   }
 }
 
-// Whether these reports are all about one broadcast, and in order. None comes before itself, so
-// none is repeated.
-spec fn are_in_order_about<T: Key + Copy + Owned>(
-  reports: [Misbehavior<T>],
-  id: BroadcastId,
-) -> Bool {
-  every at, report in reports {
-    report.message.id == id and every earlier in 0..at { comes_before(reports[earlier], report) }
-  }
-}
-
-// The order is a misquoting echo, a misquoting ready, an equivocation. Any other report comes
-// alone.
-spec fn comes_before<T: Key + Copy + Owned>(first: Misbehavior<T>, second: Misbehavior<T>) -> Bool {
-  first.offense is :misquote(_) and match second.offense {
-    :misquote(_) => first.message.round == :echo and second.message.round == :ready
-    :equivocation(_) => true
-    else => false
-  }
-}
-
 // A member only holds messages that could be honest, and has a reason for each of its own.
 internal proof fn Member.has_reason(self, from: Int, message: Message<T>) {
   require @holds(from, message)
@@ -360,7 +343,7 @@ internal proof fn Member.has_acted(self, message: Message<T>) {
     @ready_value(message.id) is some(value) and @holds(@me, Message { ..ready, value })
   }
 
-  claim if @is_caught_up()
+  claim if @has_nothing_overdue()
       and @holds(@me, ready)
       and @support(ready) >= @group.size - @group.faults {
     message.id.sequence != @delivered[message.id.sender]

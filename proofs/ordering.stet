@@ -27,6 +27,18 @@ spec fn report_rank<T: Key + Copy + Owned>(report: Misbehavior<T>) -> Int {
   if report.offense is :misquote(_) { Int(report.message.round) } else { 3 }
 }
 
+// Whether these reports are all about one broadcast, and in order, so that none is repeated. Any
+// report but a misquote or an equivocation comes alone.
+spec fn are_in_order_about<T: Key + Copy + Owned>(
+  reports: [Misbehavior<T>],
+  id: BroadcastId,
+) -> Bool {
+  is_ranked(reports, report => report_rank(report)) and every report in reports {
+    report.message.id == id
+      and (reports.size == 1 or report.offense is :misquote(_) | :equivocation(_))
+  }
+}
+
 // By sender, and then by number.
 spec fn id_rank(id: BroadcastId) -> Int { id.sender * (1 << 64) + id.sequence }
 

@@ -19,14 +19,14 @@ pub type Saver {
   claim identical(@start, @at_snapshot)
     or identical(Member.from_snapshot(@start.group, @start.me, @snapshot), some(@start))
   claim are_covered(@entries, @live.member) and @at_snapshot.last_entry <= @live.member.last_entry
-  claim if @live.member.has_counts_within(1 << 61) {
-    @at_snapshot.has_counts_within(1 << 61)
+  claim if @live.member.has_counts_within(journal_limit) {
+    @at_snapshot.has_counts_within(journal_limit)
       and identical(@start.with_journal(@entries), some(@live))
   }
 
 // What's stored always restores a copy of the member, with the same deliveries and reports.
 pub fn Saver.restart(self) -> Restored<Int> {
-  proved require @live.member.has_counts_within(1 << 61)
+  proved require @live.member.has_counts_within(journal_limit)
   claim succeeds and is_copy(result, @live)
 
   group = @live.member.group
@@ -116,7 +116,7 @@ spec fn is_copy(restored: Restored<Int>, original: Restored<Int>) -> Bool {
 // member keeps its counts and all that it holds, and the deliveries are the same.
 pub fn Saver.raise_window(edit self, group: Group) {
   proved require group.is_like(@live.member.group) and group.window >= @live.member.group.window
-  proved require @live.member.has_counts_within(1 << 61)
+  proved require @live.member.has_counts_within(journal_limit)
   claim succeeds and @live.member.group == group
   claim @live.member.subsumes(old @live.member) and @live.deliveries == old @live.deliveries
   claim identical(@snapshot, old @snapshot) and @entries == old @entries
@@ -178,8 +178,8 @@ fn Saver.store(edit self, take member: Member<Int>, output: Output<Int>, replaye
   }
 
   // Replaying an entry makes the same call again, and so has the same result.
-  proved require if output.entry is not none and member.has_counts_within(1 << 61) {
-    @live.member.has_counts_within(1 << 61)
+  proved require if output.entry is not none and member.has_counts_within(journal_limit) {
+    @live.member.has_counts_within(journal_limit)
       and replayed is some(again)
       and identical(again.member, member)
       and again.deliveries == @live.deliveries + output.deliveries
