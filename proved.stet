@@ -3,7 +3,8 @@
 // It runs real Members in a network that an adversary controls. Any run of a group is some series
 // of calls of Network's methods, so Network's claims hold for every group, schedule and lie.
 
-part proofs/network, proofs/progress, proofs/delivery, proofs/saver, proofs/raising
+part proofs/network, proofs/progress, proofs/delivery, proofs/raising
+part proofs/saver, proofs/journals, proofs/copy_laws
 
 // This covers the whole package, by the import below. It can't go in bracha.stet, since each user's
 // release would then have to prove the guards too, and rejects those that rest on Member's claims.

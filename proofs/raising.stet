@@ -1,4 +1,4 @@
-// Why raising the window breaks none of Network's claims, and why a Saver's journal still restores.
+// Why raising the window breaks none of Network's claims.
 
 part of proved
 
@@ -26,67 +26,4 @@ proof fn raised_member_is_tracked(
   claim after.explains(member) and after.tracks(member)
 
   member.raising_keeps_records(was)
-}
-
-// Replays a journal on a member and on one whose window is at least as large, side by side.
-fn replay_alike(narrow: Member<Int>, wide: Member<Int>, entries: [Entry<Int>]) -> Restored<Int> {
-  proved require wide.subsumes(narrow) and narrow.with_journal(entries) is not none
-  claim succeeds
-    and identical(wide.with_journal(entries), some(result))
-    and result.member.group == wide.group
-    and narrow.with_journal(entries) is some(expected)
-    and is_alike(result, expected)
-    and (is_copy(result, expected) or not wide.is_copy_of(narrow))
-
-  var expected = Restored { member: narrow }, restored = Restored { member: wide }
-  for at, entry in entries {
-    invariant identical(narrow.with_journal(entries[..at]), some(expected))
-    invariant identical(wide.with_journal(entries[..at]), some(restored))
-
-    // The wider member keeps in step, and so has room for the next entry too.
-    invariant is_alike(restored, expected) and restored.member.group == wide.group
-    invariant if wide.is_copy_of(narrow) { is_copy(restored, expected) }
-
-    proof prefix_replays(narrow, entries, at + 1)
-    if 1 <= entry.number <= narrow.last_entry { continue }
-    (expected, restored) = replay_one_alike(expected, restored, entry)
-  }
-
-  restored
-}
-
-fn replay_one_alike(
-  narrow: Restored<Int>,
-  wide: Restored<Int>,
-  entry: Entry<Int>,
-) -> (Restored<Int>, Restored<Int>) {
-  proved require is_alike(wide, narrow) and narrow.with_entry(entry) is not none
-  claim succeeds
-    and identical(narrow.with_entry(entry), some(result.0))
-    and identical(wide.with_entry(entry), some(result.1))
-    and is_alike(result.1, result.0)
-    and result.1.member.group == wide.member.group
-  claim if succeeds and is_copy(wide, narrow) { is_copy(result.1, result.0) }
-
-  var first = narrow.member, second = wide.member
-  expected = first.replay(entry) else fail RestoreError.damaged
-  output = second.replay(entry) else fail RestoreError.damaged
-  spec wide_step = Step { before: wide.member, output, after: second }
-  spec narrow_step = Step { before: narrow.member, output: expected, after: first }
-  proof wide_step.records_alike(narrow_step, entry.from, entry.message)
-  prove if is_copy(wide, narrow) { wide_step.ends_like(narrow_step) } by {
-    wide_step.copies_end_alike(narrow_step, entry.from, entry.message)
-  }
-
-  next_expected = narrow.with_entry(entry) else fail RestoreError.damaged
-  (next_expected, wide.with_entry(entry) else fail RestoreError.damaged)
-}
-
-spec fn is_alike(wide: Restored<Int>, narrow: Restored<Int>) -> Bool {
-  wide.member.subsumes(narrow.member) and wide.deliveries == narrow.deliveries
-}
-
-proof fn prefix_replays(member: Member<Int>, entries: [Entry<Int>], size: Int) {
-  require 0 <= size <= entries.size and member.with_journal(entries) is not none
-  claim member.with_journal(entries[..size]) is not none
 }

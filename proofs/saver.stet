@@ -31,79 +31,8 @@ pub fn Saver.restart(self) -> Restored<Int> {
 
   group = @live.member.group
   start = Member.from_snapshot(group, @start.me, @snapshot) else fail RestoreError.damaged
-  _ = replay_alike(@start, start, @entries)
+  _ = replay_on_both(@start, start, @entries)
   Member.restore(group, @live.member.me, @snapshot, @entries)
-}
-
-// No call can tell a copy from its original, and it's still a copy afterward. If both calls fail,
-// their own claims say that it's with the same failure.
-pub fn broadcast_on_copies(
-  edit original: Member<Int>,
-  edit restored: Member<Int>,
-  value: Int,
-) -> Bool {
-  proved require restored.is_copy_of(original)
-  claim result and restored.is_copy_of(original)
-
-  spec id = BroadcastId { sender: original.me, sequence: original.next_sequence }
-  expected = some(original.broadcast(value)) catch _ { none }
-  output = some(restored.broadcast(value)) catch _ { none }
-  if output is some(mine) and expected is some(theirs) {
-    proof Step { before: old restored, output: mine, after: restored }.copies_end_alike(
-      Step { before: old original, output: theirs, after: original },
-      id.sender,
-      Message { id, round: :propose, value },
-    )
-  }
-
-  output == expected
-}
-
-pub fn receive_on_copies(
-  edit original: Member<Int>,
-  edit restored: Member<Int>,
-  from: Int,
-  message: Message<Int>,
-) -> Bool {
-  proved require restored.is_copy_of(original)
-  claim result and restored.is_copy_of(original)
-
-  proof restored.has_instances_of(original)
-  expected = some(original.receive(from, message)) catch _ { none }
-  output = some(restored.receive(from, message)) catch _ { none }
-  if output is some(mine) and expected is some(theirs) and theirs.entry is not none {
-    proof Step { before: old restored, output: mine, after: restored }.copies_end_alike(
-      Step { before: old original, output: theirs, after: original },
-      from,
-      message,
-    )
-  }
-
-  output == expected
-}
-
-pub fn answer_on_copies(
-  original: Member<Int>,
-  restored: Member<Int>,
-  position: [Int],
-  kept: Map<BroadcastId, Int>,
-) -> Bool {
-  proved require restored.is_copy_of(original)
-  claim result
-
-  proof restored.has_instances_of(original)
-  expected = some(original.answer(position, id => kept.get(id))) catch _ { none }
-  answer = some(restored.answer(position, id => kept.get(id))) catch _ { none }
-  if answer is some(mine) and expected is some(theirs) {
-    proof answers_are_equal(mine, theirs)
-  }
-
-  answer == expected
-}
-
-pub proof fn copies_give_one_snapshot(original: Member<Int>, restored: Member<Int>) {
-  require restored.is_copy_of(original)
-  claim identical(restored.snapshot(), original.snapshot())
 }
 
 spec fn is_copy(restored: Restored<Int>, original: Restored<Int>) -> Bool {
@@ -122,7 +51,7 @@ pub fn Saver.raise_window(edit self, group: Group) {
   claim identical(@snapshot, old @snapshot) and @entries == old @entries
 
   start = Member.from_snapshot(group, @start.me, @snapshot) else fail RestoreError.damaged
-  _ = replay_alike(@start, start, @entries)
+  _ = replay_on_both(@start, start, @entries)
   live = Member.restore(group, @start.me, @snapshot, @entries)
   self = Saver { ..self, live, start }
 }
