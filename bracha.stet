@@ -6,7 +6,7 @@
 pub module
 
 part catching_up, restoring, proofs/member, proofs/restoring, proofs/replaying
-part proofs/copies, proofs/ordering
+part proofs/likeness, proofs/copies, proofs/ordering
 
 import ./group
 import ./instance { Instance }

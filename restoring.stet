@@ -174,12 +174,8 @@ internal fn Member.from_snapshot(group: Group, me: Int, snapshot: Snapshot<T>) -
   for at, saved in snapshot.broadcasts {
     invariant member.group == group and member.me == me and member.delivered == delivered
     invariant member.next_sequence == next_sequence and member.last_entry == last_entry
-    invariant every original: Member<T> {
-      if original.group == group and original.me == me and original.is_saved_as(snapshot) {
-        are_alike(member.instances.entry_list(), original.instances.entry_list()[..at])
-      }
-    }
-
+    invariant ids_of(member.instances.entry_list())
+      == snapshot.broadcasts[..at].map(earlier => earlier.id)
     invariant every original: Member<T> {
       if original.group.is_like(group) and original.me == me and original.is_saved_as(snapshot) {
         (every id, instance in member.instances {

@@ -57,7 +57,7 @@ internal proof fn Step.copies_end_alike(self, other: Step<T>, from: Int, message
   require @after.next_sequence == other.after.next_sequence
   claim @ends_like(other)
 
-  @before.has_instances_of(other.before)
+  @before.raising_keeps_records(other.before)
   @records_alike(other, from, message)
 
   spec id = message.id
@@ -67,14 +67,14 @@ internal proof fn Step.copies_end_alike(self, other: Step<T>, from: Int, message
   prove map_index(@before.instances.entry_list(), id)
     == map_index(other.before.instances.entry_list(), id)
   spec window = @before.group.window
-  forgetting_keeps_alike(
+  forgetting_goes_by_ids(
     mine,
     theirs,
     id.sender,
     @before.delivered[id.sender] - window,
     @after.delivered[id.sender] - window,
   )
-  @after.has_instances_of(other.after)
+  @after.raising_keeps_records(other.after)
 
   ranked_lists_are_equal(@output.messages, other.output.messages, said => Int(said.round))
   prove every report in @output.misbehavior { other.output.misbehavior.has(report) } by {
@@ -104,8 +104,8 @@ proof fn Step.copies_report_alike(
   require @output.misbehavior.has(report)
   claim other.output.misbehavior.has(report)
 
-  @before.has_instances_of(other.before)
-  @after.has_instances_of(other.after)
+  @before.raising_keeps_records(other.before)
+  @after.raising_keeps_records(other.after)
   if report.offense is :equivocation(_) {
     @after.instances[message.id].has_same_rivals(other.after.instances[message.id])
     prove exposes(@output.misbehavior, message.id)
@@ -116,22 +116,7 @@ proof fn Step.copies_report_alike(
   }
 }
 
-internal proof fn Member.has_instances_of(self, original: Member<T>) {
-  require @is_copy_of(original)
-  claim @is_raised_from(original) and original.is_raised_from(self)
-  claim every from: Int {
-    every message: Message<T> {
-      @statement(from, message.id, message.round)
-        == original.statement(from, message.id, message.round)
-    }
-  }
-
-  prove every id: BroadcastId {
-    map_index(@instances.entry_list(), id) == map_index(original.instances.entry_list(), id)
-  }
-}
-
-proof fn forgetting_keeps_alike<T: Key + Copy + Owned>(
+proof fn forgetting_goes_by_ids<T: Key + Copy + Owned>(
   mine: [Held<T>],
   theirs: [Held<T>],
   sender: Int,
@@ -139,14 +124,12 @@ proof fn forgetting_keeps_alike<T: Key + Copy + Owned>(
   end: Int,
 ) {
   decreases end - first
-  require are_alike(mine, theirs)
-  claim are_alike(
-    after_forgetting(mine, sender, first, end),
-    after_forgetting(theirs, sender, first, end),
-  )
+  require ids_of(mine) == ids_of(theirs)
+  claim ids_of(after_forgetting(mine, sender, first, end))
+    == ids_of(after_forgetting(theirs, sender, first, end))
 
   if first < end {
-    forgetting_keeps_alike(mine, theirs, sender, first, end - 1)
+    forgetting_goes_by_ids(mine, theirs, sender, first, end - 1)
     prove every id: BroadcastId {
       map_index(after_forgetting(mine, sender, first, end - 1), id)
         == map_index(after_forgetting(theirs, sender, first, end - 1), id)

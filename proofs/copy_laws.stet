@@ -35,7 +35,7 @@ pub fn receive_on_copies(
   proved require restored.is_copy_of(original)
   claim result and restored.is_copy_of(original)
 
-  proof restored.has_instances_of(original)
+  proof restored.raising_keeps_records(original)
   expected = some(original.receive(from, message)) catch _ { none }
   output = some(restored.receive(from, message)) catch _ { none }
   if output is some(mine) and expected is some(theirs) and theirs.entry is not none {
@@ -58,7 +58,7 @@ pub fn answer_on_copies(
   proved require restored.is_copy_of(original)
   claim result
 
-  proof restored.has_instances_of(original)
+  proof restored.raising_keeps_records(original)
   expected = some(original.answer(position, id => kept.get(id))) catch _ { none }
   answer = some(restored.answer(position, id => kept.get(id))) catch _ { none }
   if answer is some(mine) and expected is some(theirs) {

@@ -72,7 +72,7 @@ pub spec fn Instance.is_saved_as(self, saved: SavedBroadcast<T>) -> Bool {
   @echoes.is_saved_as(saved.echoes) and @readies.is_saved_as(saved.readies)
 }
 
-// Whether two instances differ in nothing but their group's window.
+// Whether two instances differ in nothing but their group's window, and their tallies' hash tables.
 pub spec fn Instance.is_like(self, other: Instance<T>) -> Bool {
   @group.is_like(other.group)
     and @me == other.me

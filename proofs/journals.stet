@@ -10,8 +10,8 @@ fn replay_on_both(narrow: Member<Int>, wide: Member<Int>, entries: [Entry<Int>])
     and identical(wide.with_journal(entries), some(result))
     and result.member.group == wide.group
     and narrow.with_journal(entries) is some(expected)
-    and is_alike(result, expected)
-    and (is_copy(result, expected) or not wide.is_copy_of(narrow))
+    and result.subsumes(expected)
+    and (result.is_copy_of(expected) or not wide.is_copy_of(narrow))
 
   var expected = Restored { member: narrow }, restored = Restored { member: wide }
   for at, entry in entries {
@@ -19,8 +19,8 @@ fn replay_on_both(narrow: Member<Int>, wide: Member<Int>, entries: [Entry<Int>])
     invariant identical(wide.with_journal(entries[..at]), some(restored))
 
     // The wider member keeps in step, and so has room for the next entry too.
-    invariant is_alike(restored, expected) and restored.member.group == wide.group
-    invariant if wide.is_copy_of(narrow) { is_copy(restored, expected) }
+    invariant restored.subsumes(expected) and restored.member.group == wide.group
+    invariant if wide.is_copy_of(narrow) { restored.is_copy_of(expected) }
 
     proof prefix_replays(narrow, entries, at + 1)
     if 1 <= entry.number <= narrow.last_entry { continue }
@@ -35,13 +35,13 @@ fn replay_entry_on_both(
   wide: Restored<Int>,
   entry: Entry<Int>,
 ) -> (Restored<Int>, Restored<Int>) {
-  proved require is_alike(wide, narrow) and narrow.with_entry(entry) is not none
+  proved require wide.subsumes(narrow) and narrow.with_entry(entry) is not none
   claim succeeds
     and identical(narrow.with_entry(entry), some(result.0))
     and identical(wide.with_entry(entry), some(result.1))
-    and is_alike(result.1, result.0)
+    and result.1.subsumes(result.0)
     and result.1.member.group == wide.member.group
-  claim if succeeds and is_copy(wide, narrow) { is_copy(result.1, result.0) }
+  claim if succeeds and wide.is_copy_of(narrow) { result.1.is_copy_of(result.0) }
 
   var first = narrow.member, second = wide.member
   expected = first.replay(entry) else fail RestoreError.damaged
@@ -49,16 +49,12 @@ fn replay_entry_on_both(
   spec wide_step = Step { before: wide.member, output, after: second }
   spec narrow_step = Step { before: narrow.member, output: expected, after: first }
   proof wide_step.records_alike(narrow_step, entry.from, entry.message)
-  prove if is_copy(wide, narrow) { wide_step.ends_like(narrow_step) } by {
+  prove if wide.is_copy_of(narrow) { wide_step.ends_like(narrow_step) } by {
     wide_step.copies_end_alike(narrow_step, entry.from, entry.message)
   }
 
   next_expected = narrow.with_entry(entry) else fail RestoreError.damaged
   (next_expected, wide.with_entry(entry) else fail RestoreError.damaged)
-}
-
-spec fn is_alike(wide: Restored<Int>, narrow: Restored<Int>) -> Bool {
-  wide.member.subsumes(narrow.member) and wide.deliveries == narrow.deliveries
 }
 
 proof fn prefix_replays(member: Member<Int>, entries: [Entry<Int>], size: Int) {

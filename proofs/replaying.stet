@@ -3,13 +3,6 @@
 
 part of bracha
 
-// Whether it's the same member at the same point, but for a window that's at least as large, and
-// any broadcasts that it remembers and the other has forgotten.
-internal spec fn Member.subsumes(self, other: Member<T>) -> Bool {
-  @has_counts_of(other)
-    and every id: BroadcastId { other.has_forgotten(id) or @holds_alike(other, id) }
-}
-
 // Whether another member's message is new, could be honest, and has room.
 internal spec fn Member.would_record(self, from: Int, message: Message<T>) -> Bool {
   @group.has(from)
@@ -81,29 +74,29 @@ internal proof fn Step.records_alike(self, other: Step<T>, from: Int, message: M
   spec id = message.id
   @before.instance_for(id)
     .hears_alike(other.before.instance_for(id), from, message.round, message.value)
-  prove @after.holds_alike(other.after, id)
+  prove @after.is_like_at(other.after, id)
   prove every held: BroadcastId {
     @after.has_forgotten(held)
       or other.after.has_forgotten(held)
-      or @after.holds_alike(other.after, held)
+      or @after.is_like_at(other.after, held)
   }
 
   // Neither stops at a broadcast that the other delivers.
   spec (mine, theirs) = (@output.deliveries, other.output.deliveries)
   if mine.get(theirs.size) is some(extra) {
-    prove @after.has_accepted(extra) and @after.holds_alike(other.after, extra.id)
+    prove @after.has_accepted(extra) and @after.is_like_at(other.after, extra.id)
     prove other.after.can_deliver(id.sender)
   }
 
   if theirs.get(mine.size) is some(extra) {
-    prove other.after.has_accepted(extra) and @after.holds_alike(other.after, extra.id)
+    prove other.after.has_accepted(extra) and @after.is_like_at(other.after, extra.id)
     prove @after.can_deliver(id.sender)
   }
 
   prove mine.size == theirs.size
   prove every at in 0..mine.size { mine[at] == theirs[at] } by {
     prove @after.has_accepted(mine[at]) and other.after.has_accepted(theirs[at])
-    prove @after.holds_alike(other.after, mine[at].id)
+    prove @after.is_like_at(other.after, mine[at].id)
   }
 
   prove @after.delivered == other.after.delivered

@@ -32,59 +32,6 @@ internal spec fn Member.has_counts_within(self, limit: Int) -> Bool {
   @last_entry <= limit and @next_sequence <= limit and every count in @delivered { count <= limit }
 }
 
-// Whether two members differ in nothing but their hash tables, and the order of `under_way`.
-internal spec fn Member.is_copy_of(self, original: Member<T>) -> Bool {
-  @group == original.group
-    and @me == original.me
-    and @next_sequence == original.next_sequence
-    and @delivered == original.delivered
-    and @last_entry == original.last_entry
-    and are_alike(@instances.entry_list(), original.instances.entry_list())
-}
-
-spec fn are_alike<T: Key + Copy + Owned>(mine: [Held<T>], theirs: [Held<T>]) -> Bool {
-  mine.size == theirs.size and every at, held in mine {
-    held.key == theirs[at].key and held.value.is_like(theirs[at].value)
-  }
-}
-
-type Held<T: Key + Copy + Owned> = MapEntry<BroadcastId, Instance<T>>
-
-// Whether this is the original with a window that's at least as large. It has the same counts, and
-// holds just the same broadcasts and votes.
-internal spec fn Member.is_raised_from(self, original: Member<T>) -> Bool {
-  @has_counts_of(original) and every id: BroadcastId { @holds_alike(original, id) }
-}
-
-spec fn Member.holds_alike(self, other: Member<T>, id: BroadcastId) -> Bool {
-  if other.instances.get(id) is some(held) {
-    @instances.get(id) is some(instance) and instance.is_like(held)
-  } else {
-    not @instances.has(id)
-  }
-}
-
-// Whether it's the same member at the same point, with a window that's at least as large.
-internal spec fn Member.has_counts_of(self, original: Member<T>) -> Bool {
-  @group.is_like(original.group)
-    and @group.window >= original.group.window
-    and @me == original.me
-    and @next_sequence == original.next_sequence
-    and @delivered == original.delivered
-    and @last_entry == original.last_entry
-}
-
-// What the proofs about a network need to know of a raised member.
-internal proof fn Member.raising_keeps_records(self, original: Member<T>) {
-  require @is_raised_from(original)
-  claim every from: Int {
-    every message: Message<T> { @holds(from, message) == original.holds(from, message) }
-  }
-
-  claim every id: BroadcastId { @has_forgotten(id) == original.has_forgotten(id) }
-  claim @can_carry_on() == original.can_carry_on()
-}
-
 // Whether a snapshot keeps to the limit on state that its own window sets.
 spec fn fits_own_window<T: Key + Copy + Owned>(snapshot: Snapshot<T>, me: Int) -> Bool {
   window = snapshot.window

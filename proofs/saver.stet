@@ -27,18 +27,12 @@ pub type Saver {
 // What's stored always restores a copy of the member, with the same deliveries and reports.
 pub fn Saver.restart(self) -> Restored<Int> {
   proved require @live.member.has_counts_within(journal_limit)
-  claim succeeds and is_copy(result, @live)
+  claim succeeds and result.is_copy_of(@live)
 
   group = @live.member.group
   start = Member.from_snapshot(group, @start.me, @snapshot) else fail RestoreError.damaged
   _ = replay_on_both(@start, start, @entries)
   Member.restore(group, @live.member.me, @snapshot, @entries)
-}
-
-spec fn is_copy(restored: Restored<Int>, original: Restored<Int>) -> Bool {
-  restored.member.is_copy_of(original.member)
-    and restored.deliveries == original.deliveries
-    and restored.misbehavior == original.misbehavior
 }
 
 // What's stored restores with any larger window too, and needs no new snapshot afterward. The
