@@ -5,8 +5,9 @@
 
 pub module
 
-part catching_up, restoring, proofs/member, proofs/restoring, proofs/replaying
-part proofs/likeness, proofs/copies, proofs/ordering
+part promises, catching_up, restoring
+part proofs/member, proofs/ordering, proofs/recording, proofs/restoring
+part proofs/likeness, proofs/replaying, proofs/copies
 
 import ./group
 import ./instance { Instance }
@@ -92,37 +93,38 @@ pub fn Member.new(group: Group, me: Int) -> Member<T> fails NotAMember {
 
 // Starts this member's next broadcast.
 pub fn Member.broadcast(edit self, value: T) -> Output<T> fails TooEarly {
-  claim terminates
-  claim fails == (old @next_sequence - old @delivered[@me] >= @group.window)
-  claim if fails TooEarly { id: refused } {
-    refused == BroadcastId { sender: @me, sequence: @next_sequence }
-  }
-
-  claim if fails { identical(self, old self) }
-  claim if succeeds { @next_sequence == old @next_sequence + 1 }
-  claim if succeeds { @has_delivered(result.deliveries, @me, old self) }
-  claim if succeeds {
-    @has_kept_up(result, old self) and @has_forgotten_on_time(old self)
-  }
-
-  claim if (old self).can_carry_on() { @can_carry_on() }
-  claim if succeeds { result.misbehavior.is_empty() }
-  claim if succeeds { @has_reported_misquotes(result.misbehavior, old self) }
-
   spec proposal = Message<T> {
     id: BroadcastId { sender: old @me, sequence: old @next_sequence },
     round: :propose,
     value,
   }
 
-  claim if succeeds { @has_journaled(@me, proposal, result, old self) }
-  claim if succeeds { @has_recorded(@me, proposal, result, old self) }
+  // It ends, and doesn't leave the member stuck.
+  claim terminates
+  claim if (old self).can_carry_on() { @can_carry_on() }
+
+  // It's refused just when the window is full. The failure names the broadcast, and changes
+  // nothing.
+  claim fails == (old @next_sequence - old @delivered[@me] >= @group.window)
+  claim if fails TooEarly { id: refused } { refused == proposal.id and identical(self, old self) }
+
+  // Otherwise it uses up a number, and sends the proposal. It has nobody to report.
   claim if succeeds {
-    Step { before: old self, output: result, after: self }.records_exactly(@me, proposal)
+    @next_sequence == old @next_sequence + 1
+      and result.messages.has(proposal)
+      and result.misbehavior.is_empty()
   }
 
+  // It keeps the promises in promises.stet.
   claim if succeeds {
-    @has_handled(@me, proposal, result, old self) and result.messages.has(proposal)
+    @has_journaled(@me, proposal, result, old self)
+      and @has_handled(@me, proposal, result, old self)
+      and @has_reported(@me, proposal, result, old self)
+  }
+
+  // This one only serves the proofs about restarts.
+  claim if succeeds {
+    Step { before: old self, output: result, after: self }.records(@me, proposal)
   }
 
   id = BroadcastId { sender: @me, sequence: @next_sequence }
@@ -138,27 +140,34 @@ pub fn Member.broadcast(edit self, value: T) -> Output<T> fails TooEarly {
 // sender's broadcasts may stall. Messages about other senders' broadcasts mustn't wait behind it.
 pub fn Member.receive(edit self, from: Int, message: Message<T>) -> Output<T>
     fails NotAMember | TooEarly {
+  spec id = message.id
+  spec is_made_up = not (0 <= id.sender < (old @group).size)
+    or id.sequence < 0
+    or (id.sender == old @me and id.sequence >= old @next_sequence)
+  spec is_forged = message.round == :propose and from != id.sender
+
+  // It ends, starts no broadcast, and doesn't leave the member stuck.
   claim terminates
-  claim if fails { identical(self, old self) }
   claim @next_sequence == old @next_sequence
-  claim if succeeds {
-    @has_kept_up(result, old self) and @has_forgotten_on_time(old self)
-  }
-
   claim if (old self).can_carry_on() { @can_carry_on() }
-  claim if succeeds {
-    @has_delivered(result.deliveries, message.id.sender, old self)
+
+  // It refuses a stranger, and only refuses a member's message for lack of room. The failure names
+  // the stranger or the broadcast, and changes nothing.
+  claim (fails NotAMember) == (not @group.has(from))
+  claim if fails NotAMember { member } { member == from and identical(self, old self) }
+  claim if fails TooEarly { id: refused } {
+    refused == id
+      and identical(self, old self)
+      and @group.has(id.sender)
+      and id.sequence - @delivered[id.sender] >= @group.window
   }
 
+  // It keeps the promises in promises.stet.
   claim if succeeds {
-    every report in result.misbehavior {
-      @has_seen_offense(from, message, report)
-        or @has_seen_misquote(report)
-        or @has_seen_equivocation(report)
-    }
+    @has_handled(from, message, result, old self) and @has_reported(from, message, result, old self)
   }
 
-  // A call makes an entry if it puts the message on record, and otherwise changes nothing.
+  // It makes an entry if it puts the message on record, and otherwise changes nothing.
   claim if succeeds {
     if @holds(from, message) and not (old self).holds(from, message) {
       @has_journaled(from, message, result, old self)
@@ -167,80 +176,33 @@ pub fn Member.receive(edit self, from: Int, message: Message<T>) -> Output<T>
     }
   }
 
-  claim (succeeds and result.entry is not none) == (old self).would_record(from, message)
-  claim if succeeds and result.entry is not none { @has_recorded(from, message, result, old self) }
-  claim if succeeds and result.entry is not none {
-    Step { before: old self, output: result, after: self }.records_exactly(from, message)
-  }
-
-  // Another member's first echo or ready in a round is counted, if its broadcast is in the window.
-  claim if succeeds
-      and from != @me
-      and message.round != :propose
-      and @may_exist(message.id)
-      and not (old self).has_forgotten(message.id) {
-    @holds(from, message) or (old self).statement(from, message.id, message.round) is not none
-  }
-
   // No message is dropped. It's on record, or its author is reported, or its broadcast was
   // delivered and forgotten.
   claim if succeeds and from != @me {
     @holds(from, message)
       or (any report in result.misbehavior { @has_seen_offense(from, message, report) })
-      or (old self).has_forgotten(message.id)
+      or (old self).has_forgotten(id)
   }
 
   // A contradiction of anything on record is always reported.
   claim if succeeds
       and from != @me
-      and (old self).statement(from, message.id, message.round) is some(earlier)
+      and (old self).statement(from, id, message.round) is some(earlier)
       and earlier != message.value {
     result.misbehavior == [Misbehavior { member: from, message, offense: :contradiction(earlier) }]
   }
 
   // So is a message about a broadcast that can't exist, and a proposal in another member's name.
-  spec id = message.id
-  spec is_made_up = not (0 <= id.sender < (old @group).size)
-    or id.sequence < 0
-    or (id.sender == old @me and id.sequence >= old @next_sequence)
-  spec is_forged = message.round == :propose and from != id.sender
-
   claim if @group.has(from) and from != @me and (is_made_up or is_forged) {
     offense: Offense<T> = if is_made_up { :no_such_broadcast } else { :impersonation }
     succeeds and result.misbehavior == [Misbehavior { member: from, message, offense }]
   }
 
-  // A member never reports itself, however many others lie.
-  claim if succeeds {
-    every report in result.misbehavior { report.member != @me }
+  // These two only serve the proofs about restarts.
+  claim (succeeds and result.entry is not none) == (old self).would_record(from, message)
+  claim if succeeds and result.entry is not none {
+    Step { before: old self, output: result, after: self }.records(from, message)
   }
-
-  // A misquote is reported by the first call that leaves it with both the vote and the proposal,
-  // and by no other.
-  claim if succeeds { @has_reported_misquotes(result.misbehavior, old self) }
-
-  // Another member's equivocation is reported by the first call that leaves this one with the
-  // proposal and too many votes for anything else, and by no later one.
-  claim if succeeds {
-    exposes(result.misbehavior, id) == (@can_expose(id) and not (old self).can_expose(id))
-  }
-
-  claim if succeeds { are_in_order_about(result.misbehavior, id) }
-
-  // A stranger is refused, and a channel is never told that a member is one.
-  claim (fails NotAMember) == (not @group.has(from))
-
-  // A member's message is only ever refused for lack of room.
-  claim if fails {
-    not @group.has(from)
-      or (@group.has(message.id.sender)
-        and message.id.sequence - @delivered[message.id.sender] >= @group.window)
-  }
-
-  // A failure names the stranger, or the broadcast that had no room, whose sender the channel has
-  // to wait for.
-  claim if fails NotAMember { member } { member == from }
-  claim if fails TooEarly { id: refused } { refused == message.id }
 
   if not @group.has(from) { fail NotAMember { member: from } }
 
@@ -298,28 +260,8 @@ fn Member.record(edit self, from: Int, message: Message<T>) -> Output<T> {
   proved require @statement(from, message.id, message.round) is none
   proved require if message.round == :propose { from == message.id.sender } else { from != @me }
   proved require if from == @me { not @instances.has(message.id) }
-  claim @has_delivered(result.deliveries, message.id.sender, old self)
-  claim @has_handled(from, message, result, old self) and @holds(from, message)
-  claim @has_journaled(from, message, result, old self)
-  claim @next_sequence == old @next_sequence and @has_kept_up(result, old self)
-  claim @has_forgotten_on_time(old self)
-  claim every report in result.misbehavior {
-    @has_seen_misquote(report) or @has_seen_equivocation(report)
-  }
-
-  claim are_in_order_about(result.misbehavior, message.id)
-  claim @has_reported_misquotes(result.misbehavior, old self)
-  claim exposes(result.misbehavior, message.id)
-    == (@can_expose(message.id) and not (old self).can_expose(message.id))
-  claim if from == @me {
-    result.messages.has(message)
-  } else {
-    every reply in result.messages { reply.round != :propose }
-  }
-
-  claim @has_recorded(from, message, result, old self)
-  claim @has_recorded_in_order(message.id, result, old self)
-  claim Step { before: old self, output: result, after: self }.records_exactly(from, message)
+  claim Step { before: old self, output: result, after: self }.records(from, message)
+  claim @next_sequence == old @next_sequence
 
   @last_entry += 1
   entry = Entry { member: @me, number: @last_entry, from, message }
@@ -332,61 +274,32 @@ fn Member.record(edit self, from: Int, message: Message<T>) -> Output<T> {
 
   was_exposed = instance.shows_equivocation()
   var rounds = instance.hear(from, message.round, message.value)
+  equivocation = if was_exposed { none } else { equivocation_in(instance, id) }
 
   // This member's own proposal has to be sent too.
   if from == @me { rounds.insert(0, :propose) }
   var output = Output { entry, messages: rounds.map(round => Message { ..message, round }) }
-  equivocation = if was_exposed { none } else { equivocation_in(instance, id) }
-
-  prove every round in rounds { (old self).statement(@me, id, round) is none }
-  prove every said in output.messages {
-    said.id == id and said.value == message.value and rounds.has(said.round)
-  }
-
-  spec updated = @instances[id]
-  spec held = @instances.entry_list()
-  prove identical(held, map_with_entry((old @instances).entry_list(), id, updated))
-  prove is_ranked(output.messages, said => Int(said.round))
-  prove @has_forgotten_on_time(old self)
+  spec heard = @instances
   if id.sequence == @delivered[id.sender] { output.deliveries = @deliver(id.sender) }
-  prove @has_forgotten_on_time(old self)
-
-  // The delivery can't have made it forget this broadcast.
-  prove identical(@instances.get(id), some(updated))
-  prove every round in rounds { @statement(@me, id, round) == message.value }
-  prove if equivocation is some(report) { @has_seen_equivocation(report) } by {
-    if equivocation is some(found) { @rivals_are_backed(found) }
-  }
 
   output.misbehavior = @misquotes_shown_by(from, message)
-
-  // So far, there are only misquotes.
-  prove every report in output.misbehavior { report.offense is :misquote(_) }
+  spec misquotes = output.misbehavior
   if equivocation is some(report) { output.misbehavior.push(report) }
 
-  // The equivocation comes after all the misquotes.
-  prove are_in_order_about(output.misbehavior, id)
-
-  // These say why the call has recorded in order.
-  prove @has_forgotten_in_turn(id.sender, held, (old @delivered)[id.sender])
-  prove every report in output.misbehavior {
-    if report.offense is :equivocation(_) { equivocation_in(updated, id) == report }
-  }
-
-  // It has recorded nothing but the message and its own replies.
-  prove every speaker: Int {
-    every said: Message<T> {
-      if @holds(speaker, said) and not (old self).holds(speaker, said) {
-        said.id == id
-          and said.value == message.value
-          and ((speaker == from and said.round == message.round)
-            or (speaker == @me and rounds.has(said.round)))
-      }
+  // A user's release may prove this again for its own payload, which these steps keep quick.
+  proof {
+    spec (step, held) = (Step { before: old self, output, after: self }, heard.entry_list())
+    prove identical(held, map_with_entry((old @instances).entry_list(), id, heard[id]))
+    prove identical(@instances.get(id), some(heard[id]))
+    prove @has_forgotten_in_turn(id.sender, held, (old @delivered)[id.sender])
+    prove every report in output.misbehavior {
+      if report.offense is :equivocation(_) { equivocation_in(heard[id], id) == report }
     }
+
+    step.follows_protocol(from, message, rounds)
+    step.reports_what_is_new(from, message, misquotes, equivocation)
   }
 
-  prove (old self).can_expose(id) == was_exposed
-  proof @new_misquotes_rest_on(from, message, output, old self)
   output
 }
 

@@ -3,57 +3,14 @@
 
 part of bracha
 
-// What a call's other claims leave open: the order of the member's instances and of its messages,
-// and just which values an equivocation lists.
-spec fn Member.has_recorded_in_order(
-  self,
-  id: BroadcastId,
-  output: Output<T>,
-  before: Member<T>,
-) -> Bool {
-  opaque
-
-  heard = @instances.get(id) else return false
-  count = before.delivered.get(id.sender) else return false
-  held = map_with_entry(before.instances.entry_list(), id, heard)
-
-  lists_rivals = every report in output.misbehavior {
-    if report.offense is :equivocation(_) { equivocation_in(heard, id) == report }
-  }
-
-  @has_forgotten_in_turn(id.sender, held, count)
-    and lists_rivals
-    and is_ranked(output.messages, said => Int(said.round))
-}
-
 // Whether two calls returned the same, and left one member a copy of the other.
 internal spec fn Step.ends_like(self, other: Step<T>) -> Bool {
   @output == other.output and @after.is_copy_of(other.after)
 }
 
-// All that's known of a call that puts a message on record.
-internal spec fn Step.records_exactly(self, from: Int, message: Message<T>) -> Bool {
-  opaque
-
-  id = message.id
-  @records(from, message)
-    and @after.has_recorded_in_order(id, @output, @before)
-    and @after.has_journaled(from, message, @output, @before)
-    and (every said: Message<T> {
-      @output.messages.has(said)
-        == (@after.holds(@after.me, said) and not @before.holds(@after.me, said))
-    })
-    and @after.has_reported_misquotes(@output.misbehavior, @before)
-    and (every report in @output.misbehavior {
-      @after.has_seen_misquote(report) or @after.has_seen_equivocation(report)
-    })
-    and are_in_order_about(@output.misbehavior, id)
-    and exposes(@output.misbehavior, id) == (@after.can_expose(id) and not @before.can_expose(id))
-}
-
 internal proof fn Step.copies_end_alike(self, other: Step<T>, from: Int, message: Message<T>) {
   require @before.is_copy_of(other.before) and not other.before.has_forgotten(message.id)
-  require @records_exactly(from, message) and other.records_exactly(from, message)
+  require @records(from, message) and other.records(from, message)
   require @after.next_sequence == other.after.next_sequence
   claim @ends_like(other)
 
@@ -100,7 +57,7 @@ proof fn Step.copies_report_alike(
   report: Misbehavior<T>,
 ) {
   require @before.is_copy_of(other.before) and @after.is_copy_of(other.after)
-  require @records_exactly(from, message) and other.records_exactly(from, message)
+  require @records(from, message) and other.records(from, message)
   require @output.misbehavior.has(report)
   claim other.output.misbehavior.has(report)
 
@@ -135,34 +92,4 @@ proof fn forgetting_goes_by_ids<T: Key + Copy + Owned>(
         == map_index(after_forgetting(theirs, sender, first, end - 1), id)
     }
   }
-}
-
-// Whether its instances are what's left of `held`, which it had when it had delivered `count` of a
-// sender's broadcasts.
-spec fn Member.has_forgotten_in_turn(self, sender: Int, held: [Held<T>], count: Int) -> Bool {
-  now = @delivered.get(sender) else return false
-  left = after_forgetting(held, sender, count - @group.window, now - @group.window)
-  identical(@instances.entry_list(), left)
-}
-
-// What's left of some instances, and in which order, once a sender's broadcasts from `first` up to
-// `end` have been removed in turn.
-spec fn after_forgetting<T: Key + Copy + Owned>(
-  held: [Held<T>],
-  sender: Int,
-  first: Int,
-  end: Int,
-) -> [Held<T>] {
-  decreases end - first
-
-  if end <= first
-      or not (Int.min_value() < end <= Int.max_value())
-      or not (0 <= sender <= Int.max_value()) {
-    return held
-  }
-
-  map_without_key(after_forgetting(held, sender, first, end - 1), BroadcastId {
-    sender,
-    sequence: end - 1,
-  })
 }

@@ -2,26 +2,6 @@
 
 part of bracha
 
-// Whether these deliveries are a sender's next broadcasts, in order, with none left out or
-// repeated, and are all that has been delivered since `before`.
-internal spec fn Member.has_delivered(
-  self,
-  deliveries: [Delivery<T>],
-  sender: Int,
-  before: Member<T>,
-) -> Bool {
-  @group == before.group
-    and (every at, delivery in deliveries {
-      @group.has(sender)
-        and delivery.id.sender == sender
-        and delivery.id.sequence == before.delivered[sender] + at
-    })
-    and every member in 0..@group.size {
-      @delivered[member]
-        == before.delivered[member] + if member == sender { deliveries.size } else { 0 }
-    }
-}
-
 // Whether a member has a message on record from another, or from itself.
 internal spec fn Member.holds(self, from: Int, message: Message<T>) -> Bool {
   @statement(from, message.id, message.round) == message.value
@@ -49,18 +29,6 @@ spec fn Member.has_accepted(self, delivery: Delivery<T>) -> Bool {
   @instances.get(delivery.id) is some(instance) and instance.accepted() == delivery.value
 }
 
-// Whether a broadcast was delivered more than a window ago.
-internal spec fn Member.has_outlived(self, id: BroadcastId) -> Bool {
-  @group.has(id.sender) and id.sequence < @delivered[id.sender] - @group.window
-}
-
-// Since `before`, it has forgotten the broadcasts that it has outlived, and no others.
-internal spec fn Member.has_forgotten_on_time(self, before: Member<T>) -> Bool {
-  every id: BroadcastId {
-    @has_forgotten(id) == (before.has_forgotten(id) or @has_outlived(id))
-  }
-}
-
 // The only change to its records is that some broadcasts are forgotten, which it has outlived.
 spec fn Member.has_only_forgotten(self, before: Member<T>) -> Bool {
   @me == before.me and @next_sequence == before.next_sequence and every id: BroadcastId {
@@ -70,57 +38,6 @@ spec fn Member.has_only_forgotten(self, before: Member<T>) -> Bool {
       identical(@instances.get(id), before.instances.get(id))
     }
   }
-}
-
-// What a call does with a message. It's all that the proof of agreement knows about a call.
-internal spec fn Member.has_handled(
-  self,
-  from: Int,
-  message: Message<T>,
-  output: Output<T>,
-  before: Member<T>,
-) -> Bool {
-  // It records nothing but the message, and what it sends itself.
-  invents_nothing = every speaker: Int {
-    every said: Message<T> {
-      if @holds(speaker, said) {
-        before.holds(speaker, said)
-          or (speaker == from and said == message)
-          or (speaker == @me and output.messages.has(said))
-      }
-    }
-  }
-
-  // It only speaks in a round where it knows that it hasn't yet.
-  speaks_once = every said in output.messages {
-    said.id == message.id
-      and said.value == message.value
-      and (said.round != :propose or said == message)
-      and before.statement(@me, said.id, said.round) is none
-      and not before.has_forgotten(said.id)
-      and @holds(@me, said)
-  }
-
-  // It remembers what it has said, until it forgets the whole broadcast for good.
-  remembers = every said: Message<T> {
-    if before.holds(@me, said) { @holds(@me, said) or @has_forgotten(said.id) }
-  }
-
-  stays_forgotten = every id: BroadcastId {
-    if before.has_forgotten(id) { @has_forgotten(id) }
-  }
-
-  delivers_when_ready = every delivery in output.deliveries {
-    @holds(@me, Message { id: delivery.id, round: :ready, value: delivery.value })
-  }
-
-  @group == before.group
-    and @me == before.me
-    and invents_nothing
-    and speaks_once
-    and remembers
-    and stays_forgotten
-    and delivers_when_ready
 }
 
 // Whether it has delivered all that it can: no sender's next broadcast has the readies that it
@@ -148,25 +65,6 @@ internal spec fn Member.holds_own_proposals(self) -> Bool {
 // A member that lacked either of these would be stuck, whatever its peers sent it.
 internal spec fn Member.can_carry_on(self) -> Bool {
   @has_nothing_overdue() and @holds_own_proposals()
-}
-
-// What a call mustn't leave undone. The proof that broadcasts get through knows this about it too.
-internal spec fn Member.has_kept_up(self, output: Output<T>, before: Member<T>) -> Bool {
-  // It keeps all that it has heard, until it forgets the whole broadcast.
-  loses_nothing = every speaker: Int {
-    every said: Message<T> {
-      if before.holds(speaker, said) { @holds(speaker, said) or @has_forgotten(said.id) }
-    }
-  }
-
-  // It only delivers what enough members are ready with for all the others to follow.
-  delivers_on_quorum = every delivery in output.deliveries {
-    @support(Message { id: delivery.id, round: :ready, value: delivery.value }) > 2 * @group.faults
-  }
-
-  loses_nothing
-    and delivers_on_quorum
-    and (@has_nothing_overdue() or not before.has_nothing_overdue())
 }
 
 // Whether a message is itself the offense that a report says it is.
@@ -200,19 +98,6 @@ internal spec fn Member.has_seen_misquote(self, report: Misbehavior<T>) -> Bool 
     and report.member != @me
 }
 
-// Whether the misquotes in these reports are just those that have come on record since `before`.
-internal spec fn Member.has_reported_misquotes(
-  self,
-  reports: [Misbehavior<T>],
-  before: Member<T>,
-) -> Bool {
-  every report: Misbehavior<T> {
-    if report.offense is :misquote(_) {
-      reports.has(report) == (@has_seen_misquote(report) and not before.has_seen_misquote(report))
-    }
-  }
-}
-
 // Whether a message is the accused's vote in this misquote, or its proposal.
 spec fn rests_on<T: Key + Copy + Owned>(
   report: Misbehavior<T>,
@@ -222,24 +107,6 @@ spec fn rests_on<T: Key + Copy + Owned>(
   report.member == from
     and report.message.id == message.id
     and (message.round == :propose or message.round == report.message.round)
-}
-
-// A new statement brings on record just the misquotes that rest on it.
-proof fn Member.new_misquotes_rest_on(
-  self,
-  from: Int,
-  message: Message<T>,
-  output: Output<T>,
-  before: Member<T>,
-) {
-  require @has_handled(from, message, output, before) and @holds(from, message)
-  require before.statement(from, message.id, message.round) is none
-  require if from == @me { not before.instances.has(message.id) }
-  claim every report: Misbehavior<T> {
-    if @has_seen_misquote(report) {
-      rests_on(report, from, message) == (not before.has_seen_misquote(report))
-    }
-  }
 }
 
 // Whether the accused proposed one value to this member, and too many back the report's other
@@ -288,24 +155,6 @@ spec fn Member.can_expose(self, id: BroadcastId) -> Bool {
 spec fn Member.holds_dissent(self, from: Int, id: BroadcastId, told: T) -> Bool {
   (@statement(from, id, :echo) is some(echoed) and echoed != told)
     or (@statement(from, id, :ready) is some(ready) and ready != told)
-}
-
-// A report that lists every other value on record has all the dissenters behind it.
-proof fn Member.rivals_are_backed(self, report: Misbehavior<T>) {
-  spec told = report.message
-
-  require told.round == :propose and @holds(report.member, told) and @can_expose(told.id)
-  require report.offense is :equivocation(rivals)
-    and @instances.get(told.id) is some(instance)
-    and instance.has_rivals(rivals)
-
-  claim @has_seen_equivocation(report)
-
-  if report.offense is :equivocation(rivals) {
-    prove every from: Int {
-      if @holds_dissent(from, told.id, told.value) { @holds_vote_for(from, told.id, rivals) }
-    }
-  }
 }
 
 // Whether these reports accuse a broadcast's sender of equivocating in it.

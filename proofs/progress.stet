@@ -90,7 +90,6 @@ proof fn step_is_followed_up(
   require before.is_followed_up() and after.extends(before, member.me, output)
   require after.explains(member) and after.is_honest(member.me)
   require member.has_handled(packet.from, packet.message, output, was)
-  require member.has_kept_up(output, was)
   require every request in after.requests {
     before.requests.has(request)
       or (request.id.sender == member.me and output.messages.has(message_of(request, :propose)))

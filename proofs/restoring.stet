@@ -2,18 +2,6 @@
 
 part of bracha
 
-// Whether a call's output has the member's next entry, with this message in it.
-spec fn Member.has_journaled(
-  self,
-  from: Int,
-  message: Message<T>,
-  output: Output<T>,
-  before: Member<T>,
-) -> Bool {
-  @last_entry == before.last_entry + 1
-    and output.entry == Entry { member: @me, number: @last_entry, from, message }
-}
-
 internal spec fn Member.is_saved_as(self, snapshot: Snapshot<T>) -> Bool {
   snapshot.size == @group.size
     and snapshot.faults == @group.faults
