@@ -274,11 +274,12 @@ fn Member.record(edit self, from: Int, message: Message<T>) -> Output<T> {
 
   was_exposed = instance.shows_equivocation()
   var rounds = instance.hear(from, message.round, message.value)
-  equivocation = if was_exposed { none } else { equivocation_in(instance, id) }
 
   // This member's own proposal has to be sent too.
   if from == @me { rounds.insert(0, :propose) }
   var output = Output { entry, messages: rounds.map(round => Message { ..message, round }) }
+  equivocation = if was_exposed { none } else { equivocation_in(instance, id) }
+
   spec heard = @instances
   if id.sequence == @delivered[id.sender] { output.deliveries = @deliver(id.sender) }
 

@@ -96,11 +96,11 @@ pub fn Instance.hear(edit self, member: Int, round: Round, value: T) -> List<Rou
       and (@support(:echo, value) >= @group.echo_quorum()
         or @support(:ready, value) - Int(result.has(:ready)) >= @group.join_quorum()))
 
-  // The dissenters are counted when the proposal arrives, and then one by one.
-  if round == :propose {
+  // The dissenters are counted all at once when the proposal arrives, and one by one after that.
+  if @proposal is some(told) {
+    if value != told and not dissents(@echoes, @readies, member, told) { @dissenters += 1 }
+  } else if round == :propose {
     @dissenters = count_dissenters(@echoes, @readies, @me, value)
-  } else if @proposal is some(told) and value != told {
-    if not dissents(@echoes, @readies, member, told) { @dissenters += 1 }
   }
 
   // A proposal is echoed, and a vote is counted.

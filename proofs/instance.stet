@@ -39,20 +39,22 @@ proof fn Instance.dissents_after_others(self, told: T) {
   require @proposal == told
 
   spec members = range_list(0, @group.size)
+  spec with_me = members.count(member => dissents(@echoes, @readies, member, told))
 
-  claim (members.count(member => dissents(@echoes, @readies, member, told)) > @group.faults)
-    == (@dissenters > @group.faults)
+  claim (with_me > @group.faults) == (@dissenters > @group.faults)
 
-  count_differs_at(
-    members,
-    @me,
-    member => dissents(@echoes, @readies, member, told),
-    member => member != @me and dissents(@echoes, @readies, member, told),
-  )
+  prove with_me == @dissenters + Int(@readies.opposes(@me, told)) by {
+    count_differs_at(
+      members,
+      @me,
+      member => dissents(@echoes, @readies, member, told),
+      member => member != @me and dissents(@echoes, @readies, member, told),
+    )
+  }
+
+  // Those who back its ready all dissent.
   if @readies.vote_of(@me) is some(value) and value != told {
-    prove @echoes.support(value) <= @dissenters
-    prove @readies.support(value)
-      <= members.count(member => dissents(@echoes, @readies, member, told))
+    prove @echoes.support(value) <= @dissenters and @readies.support(value) <= with_me
   }
 }
 

@@ -1,8 +1,8 @@
 // The three ways in which a member may be much the same as another. Each is defined by the one
 // before it, and so implies it:
-// - It `subsumes` the other if it was raised from the other's older snapshot and its journal.
-// - It `is_raised_from` the other if it was raised from a snapshot that the other has just given.
-// - It `is_copy_of` the other if it was restored with the same window.
+// - `subsumes`, which holds after a raise from an older snapshot and the journal since.
+// - `is_raised_from`, which holds after a raise from a new snapshot.
+// - `is_copy_of`, which holds after a restart with the same window.
 //
 // All three rest on `is_like`, which compares two groups, or two instances, apart from their
 // windows. Where another type has one of these names, it means the same of that type.
