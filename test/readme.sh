@@ -1,5 +1,5 @@
 #!/bin/sh
-# Releases the examples in README.md as a user would, and checks that they print what it says.
+# Releases README.md's examples and the demo of restarts as a user would, and checks what they print.
 . test/user_project
 
 release_example() {
@@ -14,11 +14,12 @@ send {"id":{"sender":0,"sequence":0},"round":"echo","value":"hello"}
 send {"id":{"sender":0,"sequence":0},"round":"ready","value":"hello"}
 deliver hello'
 
-release_example 2
+sed 's|^import bracha|import you/bracha|' "$package/demo/restarting.stet" > "$scratch/example"
+release < "$scratch/example"
 for me in 0 1 2 3; do
   test "$(echo "$printed" | sed -n "s/^member $me delivers //p" | tr '\n' ' ')" = "tea jam "
 done
 
-release_example 3
+release_example 2
 expect_printed 'jam is broadcast 1
 pie is broadcast 2'
