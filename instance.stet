@@ -173,6 +173,7 @@ pub fn Instance.rivals(self) -> List<T> {
     rivals.has(value) == (heard.has(value) and @proposal != value)
   }
 
+  // `heard` has the proposal too, since this member echoed it.
   prove every member: Int {
     every round: Round {
       if @statement(member, round) is some(value) { heard.has(value) }

@@ -58,7 +58,6 @@ pub fn answer_on_copies(
   proved require restored.is_copy_of(original)
   claim result
 
-  proof restored.raising_keeps_records(original)
   expected = some(original.answer(position, id => kept.get(id))) catch _ { none }
   answer = some(restored.answer(position, id => kept.get(id))) catch _ { none }
   if answer is some(mine) and expected is some(theirs) {
