@@ -106,13 +106,15 @@ pub fn Member.broadcast(edit self, value: T) -> Output<T> fails TooEarly {
   // It's refused just when the window is full. The failure names the broadcast, and changes
   // nothing.
   claim fails == (old @next_sequence - old @delivered[@me] >= @group.window)
-  claim if fails TooEarly { id: refused } { refused == proposal.id and identical(self, old self) }
+  claim if fails { identical(self, old self) }
+  claim if fails TooEarly { id: refused } {
+    refused == BroadcastId { sender: @me, sequence: @next_sequence }
+  }
 
   // Otherwise it uses up a number, and sends the proposal. It has nobody to report.
+  claim if succeeds { @next_sequence == old @next_sequence + 1 }
   claim if succeeds {
-    @next_sequence == old @next_sequence + 1
-      and result.messages.has(proposal)
-      and result.misbehavior.is_empty()
+    result.messages.has(proposal) and result.misbehavior.is_empty()
   }
 
   // It keeps the promises in promises.stet.
@@ -151,16 +153,16 @@ pub fn Member.receive(edit self, from: Int, message: Message<T>) -> Output<T>
   claim @next_sequence == old @next_sequence
   claim if (old self).can_carry_on() { @can_carry_on() }
 
-  // It refuses a stranger, and only refuses a member's message for lack of room. The failure names
-  // the stranger or the broadcast, and changes nothing.
+  // It refuses a stranger, and only refuses a member's message for lack of room.
   claim (fails NotAMember) == (not @group.has(from))
-  claim if fails NotAMember { member } { member == from and identical(self, old self) }
-  claim if fails TooEarly { id: refused } {
-    refused == id
-      and identical(self, old self)
-      and @group.has(id.sender)
-      and id.sequence - @delivered[id.sender] >= @group.window
+  claim if fails and @group.has(from) {
+    @group.has(id.sender) and id.sequence - @delivered[id.sender] >= @group.window
   }
+
+  // A failure names the stranger or the broadcast, and changes nothing.
+  claim if fails NotAMember { member } { member == from }
+  claim if fails TooEarly { id: refused } { refused == message.id }
+  claim if fails { identical(self, old self) }
 
   // It keeps the promises in promises.stet.
   claim if succeeds {
