@@ -1,5 +1,5 @@
 #!/bin/sh
-# Releases README.md's examples and the demo of restarts as a user would, and checks what they print.
+# Releases README.md's examples and the demo of restarts as a user would, and checks their output.
 . test/user_project
 
 release_example() {
